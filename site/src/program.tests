@@ -1,0 +1,51 @@
+// This reads the rules from the calls alone, as a person with a notebook would.
+test "two calls always give the next, except at a slip" (seed: Int) {
+  cues = Program(seed).cues
+  var seen = Map<(Call, Call), Call>()
+  for i in 2..cues.size {
+    if cues[i].kind == :slip { continue }
+    expect seen.get_or_insert((cues[i - 2].call, cues[i - 1].call), cues[i].call) == cues[i].call
+  }
+
+  expect seen.size == 8
+  for i in 2..cues.size {
+    if cues[i].kind != :slip { continue }
+    expected = seen.get((cues[i - 2].call, cues[i - 1].call)) else panic("no rule applied")
+    expect cues[i].call != expected and cues[i].call != cues[i - 1].call
+  }
+}
+
+test "every round has each call equally often" (seed: Int) {
+  for round in Program(seed).cues.chunks_by(cue => cue.round) {
+    for call in Call.all {
+      expect round.count(cue => cue.call == call) * 4 == round.size
+    }
+  }
+}
+
+test "each rule has one slip a round, and one hiccup after the warm-up" (seed: Int) {
+  rounds = Program(seed).cues.chunks_by(cue => cue.round).map(round => round.list())
+  expect rounds.map(round => round[0].round) == [1, 2, 3, 4]
+  for i, round in rounds {
+    slips = round.filter(cue => cue.kind == :slip).map(cue => cue.origin())
+    hiccups = round.filter(cue => cue.kind == :hiccup).map(cue => cue.origin())
+    expect slips.sorted() == places
+    expect if i == 0 { hiccups.is_empty() } else { hiccups.sorted() == places }
+  }
+
+  expect hiccup_count == 24
+}
+
+test "two ordinary calls of the same round come before each surprise" (seed: Int) {
+  cues = Program(seed).cues
+  for i, cue in cues {
+    if cue.kind == :ordinary { continue }
+    expect cues[i - 2..i].all(earlier => earlier.kind == :ordinary and earlier.round == cue.round)
+  }
+}
+
+test "an evening is some 300 calls, and its pattern is any of the twenty" {
+  programs = List.filled_by(300, seed => Program(seed))
+  expect programs.all(program => 250 <= program.cues.size <= 370)
+  expect pattern.all().all(secret => programs.any(program => program.pattern == secret))
+}
