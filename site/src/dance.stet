@@ -1,0 +1,75 @@
+// The player's way through a program, and the record of how each call was answered.
+import ./calls { Call }
+import ./program { Cue, Program }
+
+// `first_key` is the guess, if the cue was a hiccup. `ms` runs from the call to the right key, so
+// a stumble costs time. It's none if a pause got in the way.
+pub data Step { cue: Cue, first_key: Call, ms: Int? }
+
+pub fn Step.is_right(self) -> Bool { @first_key == @cue.call }
+
+pub type Dance {
+  pub readonly program: Program,
+  pub readonly steps: List<Step> = [],
+  // The first key that was pressed for the current cue, if that one was wrong.
+  pub readonly stumble: Call? = none,
+  was_paused: Bool = false,
+}
+  // The record holds the program's cues in order, so no slip is left out of it or made up.
+  claim @steps.size <= @program.cues.size
+  claim every i in 0..@steps.size { @steps[i].cue == @program.cues[i] }
+
+pub fn Dance.new(take program: Program) -> Dance { Dance { program } }
+
+// Returns the cue that's to be answered, or none when the evening is over.
+pub fn Dance.cue(self) -> Cue? { @program.cues.get(@steps.size) }
+
+// Returns the call as the player may see it. A hiccup hides it until they've guessed.
+pub fn Dance.audible_call(self) -> Call? {
+  claim if @cue() is some(cue) {
+    result == if cue.kind == :hiccup and @stumble is none { none } else { some(cue.call) }
+  }
+
+  cue = try @cue()
+  if cue.kind == :hiccup and @stumble is none { return none }
+  cue.call
+}
+
+// Answers the current cue, `ms` after it was called. Only the right key moves the dance on.
+pub fn Dance.press(edit self, key: Call, ms: Int) -> Bool {
+  claim result == ((old @cue()) is some(cue) and cue.call == key)
+  claim @steps.size == old @steps.size + (if result { 1 } else { 0 })
+  claim every i in 0..old @steps.size { @steps[i] == (old @steps)[i] }
+
+  // The first key is the one that's recorded, whatever is pressed after it.
+  claim if result { @steps[@steps.size - 1].first_key == (old @stumble else key) }
+  claim if result { @stumble is none }
+  claim if not result and (old @cue()) is not none { @stumble == some(old @stumble else key) }
+
+  cue = @cue() else return false
+  first_key = @stumble else key
+  if key != cue.call {
+    @stumble = first_key
+    return false
+  }
+
+  @steps.push(Step { cue, first_key, ms: if @was_paused { none } else { ms } })
+  @stumble = none
+  @was_paused = false
+  true
+}
+
+pub fn Dance.pause(edit self) { @was_paused = true }
+
+// Counts the calls in a row that were answered with no stumble. A wrong guess doesn't end a streak.
+pub fn Dance.streak(self) -> Int {
+  if @stumble is not none and @cue()?.kind != :hiccup { return 0 }
+  heard = @steps.filter(step => step.cue.kind != :hiccup)
+  heard.size - 1 - (heard.find_last_where(step => not step.is_right()) else -1)
+}
+
+// Returns how much of the round has been danced, from 0 to 1.
+pub fn Dance.progress(self, round: Int) -> F64 {
+  done = @steps.count(step => step.cue.round == round)
+  F64(done) / F64(@program.cues.count(cue => cue.round == round))
+}

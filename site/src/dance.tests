@@ -1,0 +1,56 @@
+fn due(dance: Dance) -> Cue { dance.cue() else panic("the evening is over") }
+
+fn wrong_keys(dance: Dance) -> List<Call> { Call.all.filter(call => call != due(dance).call) }
+
+fn dance_to_hiccup() -> Dance {
+  var dance = Dance(Program(1))
+  while due(dance).kind != :hiccup { _ = dance.press(due(dance).call, 400) }
+  dance
+}
+
+test "a call waits for its key, and the first stumble is recorded" {
+  var dance = Dance(Program(1))
+  cue = due(dance)
+  wrong = wrong_keys(dance)
+  expect not dance.press(wrong[0], 300) and not dance.press(wrong[1], 500)
+  expect dance.steps.is_empty()
+  expect dance.press(cue.call, 900)
+  expect dance.steps == [Step { cue, first_key: wrong[0], ms: 900 }]
+}
+
+test "a hiccup hides its call until a guess has been made" {
+  var dance = dance_to_hiccup()
+  expect dance.audible_call() is none
+  _ = dance.press(wrong_keys(dance)[0], 700)
+  expect dance.audible_call() == due(dance).call
+}
+
+test "a pause leaves just that one call untimed" {
+  var dance = Dance(Program(1))
+  dance.pause()
+  _ = dance.press(due(dance).call, 9000)
+  _ = dance.press(due(dance).call, 350)
+  expect dance.steps.map(step => step.ms) == [none, 350]
+}
+
+test "a stumble ends a streak, and a wrong guess doesn't" {
+  var dance = dance_to_hiccup()
+  before = dance.steps.size
+  _ = dance.press(wrong_keys(dance)[0], 700)
+  expect dance.streak() == before
+  _ = dance.press(due(dance).call, 900)
+  expect dance.streak() == before
+  _ = dance.press(wrong_keys(dance)[0], 300)
+  expect dance.streak() == 0
+  _ = dance.press(due(dance).call, 600)
+  _ = dance.press(due(dance).call, 400)
+  expect dance.streak() == 1
+}
+
+test "keys do nothing once the evening is over" {
+  var dance = Dance(Program(1))
+  while dance.cue() is some(cue) { _ = dance.press(cue.call, 400) }
+  expect dance.progress(4) == 1.0
+  for key in Call.all { expect not dance.press(key, 400) }
+  expect dance.steps.size == dance.program.cues.size and dance.stumble is none
+}
