@@ -1,0 +1,36 @@
+test "two ordinary dice" {
+  luck = Luck.of_dice([[1, 2, 3, 4, 5, 6], [1, 2, 3, 4, 5, 6]])
+  expect luck.chance_of_at_least(10).is_near(6.0 / 36.0, 1e-12)
+  expect luck.chance_of_at_least(0).is_near(1.0, 1e-12) and luck.chance_of_at_least(13) == 0.0
+  expect luck.average().is_near(7.0, 1e-12)
+  expect luck.bar() == 13
+}
+
+// The two chances were worked out separately, from binomial coefficients.
+test "it takes 15 of 24 guesses to beat one chance in three" {
+  luck = Luck.of_dice(List.filled(24, [0, 0, 1]))
+  expect luck.chance_of_at_least(14).is_near(0.010340673816870682, 1e-12)
+  expect luck.chance_of_at_least(15).is_near(0.003229781064564279, 1e-12)
+  expect luck.bar() == 15
+}
+
+test "with no dice, a score of nothing isn't clear of luck" {
+  expect not Luck.of_dice([]).is_beaten_by(0)
+}
+
+type Top = Int where 0 <= it <= 5
+
+test "the chances match a count of every roll" (a: Top, b: Top, c: Top, score: Top) {
+  var rolls = 0
+  for x in 0..=a {
+    for y in 0..=b {
+      for z in 0..=c {
+        if x + y + z >= score * 2 { rolls += 1 }
+      }
+    }
+  }
+
+  luck = Luck.of_dice([a, b, c].map(top => List.filled_by(top + 1, face => face)))
+  expected = F64(rolls) / F64((a + 1) * (b + 1) * (c + 1))
+  expect luck.chance_of_at_least(score * 2).is_near(expected, 1e-12)
+}
