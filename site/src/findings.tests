@@ -1,0 +1,56 @@
+import ./program { Program }
+
+// Dances a whole evening at a steady pace, guessing right at the first `right_guesses` hiccups.
+fn danced(right_guesses: Int, slip_ms: Int) -> Dance {
+  var dance = Dance(Program(3)), hiccups = 0
+  while dance.cue() is some(cue) {
+    if cue.kind == :hiccup {
+      hiccups += 1
+      if hiccups > right_guesses { _ = dance.press(Call.all[(Int(cue.call) + 1) % 4], 500) }
+    }
+
+    _ = dance.press(cue.call, if cue.kind == :slip { slip_ms } else { 400 })
+  }
+
+  dance
+}
+
+// Names the first `count` rules rightly, and the rest wrongly.
+fn belief(impression: Impression, count: Int) -> Belief {
+  secret = Program(3).pattern
+  named = Map.of(places, place => {
+    rule = secret.rule_at(place)
+    (place, if place < count { rule.next } else { rule.second })
+  })
+
+  Belief { impression, named }
+}
+
+test "belief alone never makes a claim of learning" (impression: Impression) {
+  expect Findings(danced(14, 400), belief(impression, 8)).verdict() == :unproven
+}
+
+test "either sign is enough" {
+  expect Findings(danced(15, 400), belief(:nothing, 0)).verdict() == :feet_alone
+  expect Findings(danced(0, 480), belief(:nothing, 0)).verdict() == :feet_alone
+}
+
+test "being quicker on slips isn't a sign of learning" {
+  expect Findings(danced(0, 300), belief(:nothing, 0)).verdict() == :unproven
+}
+
+test "what the player noticed decides how the learning is told" {
+  dance = danced(24, 400)
+  expect Findings(dance, belief(:nothing, 5)).verdict() == :feet_alone
+  expect Findings(dance, belief(:certain, 5)).verdict() == :feet_and_hunch
+  expect Findings(dance, belief(:hunch, 0)).verdict() == :feet_and_hunch
+  expect Findings(dance, belief(:nothing, 6)).verdict() == :feet_and_head
+}
+
+test "each rule is shown with the hiccups that hid it" {
+  for finding in Findings(danced(8, 400), Belief { impression: :nothing }).rules {
+    expect finding.hiccups.map(step => step.is_right()) == [true, false, false]
+    expect finding.hiccups.all(step => step.cue.call == finding.rule.next)
+    expect not finding.is_named()
+  }
+}
