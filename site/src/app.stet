@@ -1,12 +1,16 @@
-import ./barn { Barn }
-import ./dancers { Dancers }
-import ./figures { Square }
+import ./calls
+import ./evening
+import ./hall { Hall }
+
+fn hear(event: KeyEvent) {
+  if event.ctrl or event.alt or event.meta { return }
+  call = calls.for_key(event.key) else return
+  event.prevent_default()
+
+  // A key that's held down would otherwise answer the next call too.
+  if not event.repeat { evening.press(call) }
+}
 
 view Page() {
-  <main class="dark">
-    <svg viewBox="-300 0 1600 560" role="img" aria-label="Four couples in a barn">
-      <Barn lit={1.0}/>
-      <Dancers square={Square()}/>
-    </svg>
-  </main>
+  <main class="dark" on.keydown={hear(event)}><Hall/></main>
 }

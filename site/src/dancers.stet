@@ -1,8 +1,8 @@
 // Draws the dancers, in the barn's coordinates.
 import ./figures { Pose, Spot, Square }
 
-const floor_width = 225.0
-const floor_depth = 66.0
+const floor_width = 235.0
+const floor_depth = 74.0
 const shoulder_y = -54.0
 const longest_reach = 30.0
 
@@ -21,7 +21,7 @@ pub view Dancers(square: Square) {
 // `flare` spreads a skirt, and `lift` raises the hand that reaches for the middle.
 view Dancer(pose: Pose, flare: F64, lift: F64) {
   x = 500.0 + pose.spot.x * floor_width
-  y = 452.0 + pose.spot.y * floor_depth
+  y = 460.0 + pose.spot.y * floor_depth
   color = clothes[pose.dancer / 2]
   skin = skins[pose.dancer % 5]
   has_skirt = pose.dancer % 2 == 1
@@ -84,8 +84,8 @@ view Head(skin: Literal, hair: Literal, has_hat: Bool) {
   <path d="M-4 -70v1M4 -70v1" stroke="#24130c" stroke-width="2.6"/>
   <path d="M-3.5 -65q3.5 3 7 0" fill="none" stroke="#24130c" stroke-width="1.3"/>
   if has_hat {
-    <path d="M-10 -77l2 -12q8 3 16 0l2 12z" fill="#e2c088"/>
-    <path d="M-19 -80q19 7 38 0" fill="none" stroke="#c9a163" stroke-width="4.5"/>
+    <path d="M-10 -77l2 -12q8 3 16 0l2 12z" fill="#5a3119"/>
+    <path d="M-19 -80q19 7 38 0" fill="none" stroke="#44230f" stroke-width="4.5"/>
   } else {
     <path d="M-13 -69a13 14 0 0 1 26 0q-8 -3 -13 -8q-5 5 -13 8z" fill={hair}/>
   }

@@ -49,7 +49,9 @@ pub fn Square.depth(self, call: Call) -> F64 {
 fn Square.spot(self, dancer: Int) -> Spot {
   (ring, star) = (@depth(:circle), @depth(:star))
   turns = F64(dancer / 2 + @quarter_turns) + @travel(:circle) - @travel(:star)
-  bearing = turns * tau / 4.0
+
+  // Homes are on the diagonals, where neither partner hides the other.
+  bearing = (turns + 0.5) * tau / 4.0
   radius = (1.0 - 0.3 * ring) * (1.0 - 0.58 * star)
   gap = (0.24 + 0.05 * ring - 0.07 * star) * (1.0 - 0.45 * @depth(:swing))
   side = if dancer % 2 == 0 { -gap } else { gap }

@@ -36,9 +36,9 @@ test "a circle moves each couple to the next one's place" {
 test "partners have changed sides halfway through a swing or a do-si-do" {
   for call in [Call.swing, Call.dosido] {
     var square = Square()
-    expect square.spot(0).y < square.spot(1).y
+    expect square.spot(0).x > square.spot(1).x
     square.begin(call)
     square.advance(figure_seconds / 2.0)
-    expect square.spot(0).y > square.spot(1).y
+    expect square.spot(0).x < square.spot(1).x
   }
 }

@@ -1,0 +1,54 @@
+.hall {
+  display: grid;
+  grid-template-rows: 3.5rem minmax(9rem, min(100vw, 44rem)) auto minmax(6.5rem, auto);
+  grid-template-columns: minmax(0, 1fr);
+  align-content: start;
+  height: 100dvh;
+}
+
+header {
+  display: flex;
+  align-items: center;
+  gap: 0.5rem;
+  padding-inline: clamp(0.75rem, 3vw, 2rem);
+}
+
+h1 {
+  margin: 0 auto 0 0;
+  font-size: clamp(1.05rem, 3vw, 1.6rem);
+  line-height: 1.1;
+}
+
+.stage {
+  position: relative;
+  container-type: size;
+  margin-bottom: 1rem;
+  overflow: hidden;
+}
+
+/* The picture is always scaled by its height, so that the caller's speech stays beside him. */
+.stage > svg {
+  position: absolute;
+  left: 50%;
+  width: calc(100cqh * 1600 / 560);
+  max-width: none;
+  height: 100cqh;
+  translate: -50%;
+  mask-image: linear-gradient(to right, transparent, #000 8% 92%, transparent);
+}
+
+footer {
+  display: flex;
+  flex-wrap: wrap;
+  place-content: center;
+  align-items: center;
+  gap: 0.6rem 1.5rem;
+  padding: 0.75rem 1rem;
+}
+
+footer p {
+  max-width: 31rem;
+  margin: 0;
+  color: #d9c4a5;
+  text-wrap: pretty;
+}
