@@ -4,6 +4,7 @@ import ./hall { Hall }
 
 fn hear(event: KeyEvent) {
   if event.ctrl or event.alt or event.meta { return }
+  if event.key == "Escape" { return evening.pause() }
   call = calls.for_key(event.key) else return
   event.prevent_default()
 

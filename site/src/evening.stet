@@ -1,14 +1,104 @@
 // The state of the page, and what each key does to it.
 import ./caller { Line }
 import ./calls { Call }
+import ./dance { Dance }
 import ./figures { Square }
+import ./program { Program }
 
+// A short gap between calls is what lets a hand start moving before the next one is read.
+const gap = 240ms
+const cheer_time = 800ms
+const lead_in = 1200ms
+
+// Each case of the dance has the round that it's in, or that it follows.
+pub type Scene = welcome | dancing(Int) | paused(Int) | resting(Int)
+
+pub var scene = Scene.welcome
+pub var dance = new_dance()
 pub var square = Square()
 pub var line: Line = :chatter("Evening, friend! I'm Jeb. I call the moves, and you dance 'em.")
 
+// The wrong key that was pressed last, until the right one is.
+pub var missed: Call? = none
+
+// When the current call was made. It's none between calls, when keys aren't heard.
+var called_at: MonotonicTime? = none
+
+fn new_dance() -> Dance { Dance(Program(Random.below(1 << 48))) }
+
+// Starts the next round, or goes on with a paused one.
+pub fn strike_up() {
+  cue = @dance.cue() else return
+  @scene = :dancing(cue.round)
+  @line = :chatter("Square your sets, and here we go…")
+  call_after(lead_in)
+}
+
+action call_after(delay: Duration) {
+  restart if running
+
+  await sleep(delay)
+  :dancing(round) = @scene else return
+  if @dance.cue()?.round != round { return rest(round) }
+  @line = if @dance.audible_call() is some(call) { :call(call) } else { :hiccup }
+  @called_at = Clock.monotonic()
+}
+
+fn rest(round: Int) {
+  @scene = :resting(round)
+  @line = :chatter(banter(round))
+}
+
+table banter(round: Int) -> Str {
+  1    => "Mighty fine! Calling's thirsty work. I'll just have a drop of this cider…"
+  2    => "Beg pardon. That cider's livelier than it looks."
+  3    => "One more round! I've tried holding my breath, and it's no use."
+  else => "Bow to your partner, that's the dance! But before you go…"
+}
+
 pub fn press(key: Call) {
-  @line = :call(key)
+  match @scene {
+    :welcome => {
+      @line = :call(key)
+      @square.begin(key)
+    }
+    :dancing(_) => answer(key)
+    :paused(_) | :resting(_) => {}
+  }
+}
+
+fn answer(key: Call) {
+  since = @called_at else return
+  was_guess = @line == :hiccup
+  if not @dance.press(key, (Clock.monotonic() - since).ms()) {
+    @missed = key
+    if was_guess and @dance.audible_call() is some(call) { @line = :correction(call) }
+    return
+  }
+
   @square.begin(key)
+  @called_at = none
+  @missed = none
+  @line = if was_guess { :cheer(key) } else { :nothing }
+  call_after(if was_guess { cheer_time } else { gap })
+}
+
+pub fn pause() {
+  :dancing(round) = @scene else return
+  call_after.stop()
+  if @dance.cue()?.round != round { return rest(round) }
+  @dance.pause()
+  @called_at = none
+  @missed = none
+  @scene = :paused(round)
+  @line = :chatter("Catch your breath. We'll wait.")
+}
+
+task pause_when_away {
+  loop {
+    await Window.wait_for(["blur", "visibilitychange"])
+    pause()
+  }
 }
 
 task animate {

@@ -1,33 +1,104 @@
-// The screen on which the dancing is done.
+// The screen on which the dancing is done. Nothing here may give the secret away, so a slip is
+// drawn just as an ordinary call is.
+import icons { Icon }
 import ./barn { Barn }
 import ./caller { Caller, Speech }
 import ./dancers { Dancers }
 import ./evening
+import ./evidence
 import ./pads { Pads }
+import ./program { first_judged_round, round_count }
 
 pub view Hall() {
-  lit = if evening.line is :call(call) { some(call) } else { none }
+  lit = match evening.line {
+    :call(call) | :correction(call) => some(call)
+    else => none
+  }
 
   <div class="hall">
     <header>
       <h1>"Your Feet Already Know"</h1>
+      if evening.scene is :dancing(round) {
+        <p class="round">"Round {round} of {round_count}"</p>
+        <button class="ghost icon" aria-label="Pause" on.click={evening.pause()}>
+          <Icon name={icons.pause}/>
+        </button>
+      }
     </header>
-    <div class="stage">
-      <svg
-        viewBox="-300 0 1600 560"
-        preserveAspectRatio="xMidYMid slice"
-        role="img"
-        aria-label="A caller on a hay bale, and four couples on a barn floor"
-      >
-        <Barn lit={1.0}/>
-        <Caller line={evening.line}/>
-        <Dancers square={evening.square}/>
-      </svg>
-      <Speech line={evening.line}/>
-    </div>
-    <Pads lit={lit} missed={none} is_guessing={false} on.press={evening.press(value)}/>
+    <Stage/>
+    <Pads
+      lit={lit}
+      missed={evening.missed}
+      is_guessing={evening.line == :hiccup}
+      on.press={evening.press(value)}
+    />
     <footer>
-      <p>"Rest your fingers on D F J K, or use the arrow keys or tap. Try the four moves."</p>
+      match evening.scene {
+        :welcome => <Welcome/>
+        :dancing(_) => <Prompt/>
+        :paused(_) => <Paused/>
+        :resting(round) => <Rest round={round}/>
+      }
     </footer>
   </div>
+}
+
+view Stage() {
+  live bulbs_lit = match evening.scene {
+    :dancing(round) | :paused(round) => evening.dance.progress(round)
+    else => 1.0
+  }
+
+  <div class="stage">
+    <svg viewBox="-300 0 1600 560" role="img" aria-label="A caller and four couples in a barn">
+      <Barn lit={@bulbs_lit}/>
+      <Caller line={evening.line}/>
+      <Dancers square={evening.square}/>
+    </svg>
+    <Speech line={evening.line}/>
+  </div>
+}
+
+view Welcome() {
+  <p>
+    <strong>"When a move lights up, press it as fast as you can. "</strong>
+    <span class="for-keys">"Rest four fingers on D F J K, or use the arrows. "</span>
+    "Try the moves now. The dance takes about five minutes."
+  </p>
+  <button class="go" autofocus on.click={evening.strike_up()}>"Start the dance"</button>
+}
+
+view Prompt() {
+  streak = evening.dance.streak()
+
+  if evening.line == :hiccup {
+    <p class="prompt">"A hiccup ate the call! Don't think. Just guess."</p>
+  } else if streak >= 5 {
+    <p class="streak"><b>"{streak}"</b>" in a row"</p>
+  }
+}
+
+view Paused() {
+  <p>"The dance is paused."</p>
+  <button class="go" autofocus on.click={evening.strike_up()}>"Keep dancing"</button>
+}
+
+view Rest(round: Int) {
+  heard = evening.dance.steps.filter(step => step.cue.round == round and step.cue.kind != :hiccup)
+
+  <p>
+    <strong>
+      "Round {round}: {heard.count(step => step.is_right())} of {heard.size} right first time"
+      if evidence.median(heard.filter_map(step => step.ms)) is some(ms) { ", typically in {ms} ms" }
+      ". "
+    </strong>
+    if round + 1 == first_judged_round {
+      "If Jeb gets the hiccups and loses a call, press whatever your fingers fancy."
+    } else if round < round_count {
+      "Can you go quicker?"
+    }
+  </p>
+  if round < round_count {
+    <button class="go" autofocus on.click={evening.strike_up()}>"Start round {round + 1}"</button>
+  }
 }

@@ -1,0 +1,89 @@
+import test_tabs { css, wait }
+import ./player { at_first_hiccup, other_than, start }
+
+with test_tabs
+
+test "a call waits for the right key, and marks a wrong one" {
+  player = start()
+  call = player.lit() else panic("no move is lit")
+  player.press(other_than(call))
+  wait(5s)
+  expect player.lit() == call
+  expect player.tab.attribute(css(".pad.missed"), "aria-label") == other_than(call)
+  player.tab.click(call)
+  expect player.lit() is none and player.tab.count(css(".pad.missed")) == 0
+  wait(240ms)
+  expect player.lit() is some(next) and next != call
+}
+
+test "keys between calls, held keys and the browser's shortcuts aren't answers" {
+  var player = start()
+  player.press(player.lit() else "")
+  for key in ["d", "f", "j", "k"] { player.tab.key_down(key) }
+  wait(240ms)
+  for key in ["d", "f", "j", "k"] { player.tab.key_repeat(key) }
+  for key in ["d", "f", "j", "k"] { player.tab.key_up(key) }
+  for key in ["d", "f", "j", "k"] { player.tab.press("ctrl+{key}") }
+  expect player.lit() is not none and player.tab.count(css(".pad.missed")) == 0
+}
+
+test "a round lights the bulbs, counts a streak, and ends with its figures" {
+  var player = start()
+  tab = player.tab
+  expect tab.is_visible("Round 1 of 4") and tab.count(css(".bulb.lit")) == 0
+  player.press(other_than(player.lit() else ""))
+  for _ in 0..21 { player.answer(900) }
+  expect tab.texts(css(".streak")) == ["20 in a row"]
+  bulbs = tab.count(css(".bulb.lit"))
+  player.dance_round()
+  total = player.heard.size
+  expect bulbs == 21 * 21 / total
+  expect tab.texts(css("footer strong"))
+    == ["Round 1: {total - 1} of {total} right first time, typically in 400 ms."]
+  player.go("Start round 2")
+  expect tab.is_visible("Round 2 of 4")
+}
+
+test "a hiccup lights nothing, and a right guess is cheered" {
+  player = at_first_hiccup()
+  expect player.lit() is none and player.tab.texts(css(".query")) == ["?", "?", "?", "?"]
+  player.press(player.expected())
+  expect player.tab.texts(css(".speech")) == ["{player.expected()}! That's the one!"]
+}
+
+test "after a wrong guess, the caller gives the call and waits for it" {
+  player = at_first_hiccup()
+  player.press(other_than(player.expected()))
+  wait(3s)
+  expect player.tab.texts(css(".speech")) == ["Pardon! I meant {player.expected()}!"]
+  expect player.lit() == player.expected()
+}
+
+test "pausing doesn't buy a second guess" {
+  player = at_first_hiccup()
+  player.press(other_than(player.expected()))
+  player.tab.press("escape")
+  player.go("Keep dancing")
+  expect not player.is_hiccup() and player.lit() == player.expected()
+}
+
+test "leaving the tab pauses the dance, which picks up at the same call" {
+  player = start()
+  call = player.lit() else panic("no move is lit")
+  player.tab.hide()
+  wait(1m)
+  player.tab.show()
+  expect player.lit() is none
+  player.press(call)
+  expect player.tab.is_focused("Keep dancing")
+  player.go("Keep dancing")
+  expect player.lit() == call
+}
+
+test "a pause between two calls holds back the next" {
+  player = start()
+  player.press(player.lit() else "")
+  player.tab.click("Pause")
+  wait(5s)
+  expect player.lit() is none and player.tab.is_visible("The dance is paused.")
+}

@@ -1,0 +1,99 @@
+// A stand-in for a person, for the page's tests. It knows only what it has seen on the screen.
+import test_tabs { BrowserTab, css, open_tab, wait }
+
+pub const moves: List<Text> = ["Circle", "Swing", "Star", "Do-si-do"]
+
+pub data Player {
+  tab: BrowserTab,
+  // Every call so far, with those that hiccups hid.
+  heard: List<Text> = [],
+  // The positions in `heard` of the hiccups, and what was guessed there.
+  guesses: Map<Int, Text> = Map(),
+  // How long each call took, by its position. A hiccup's is 0.
+  times: List<Int> = [],
+}
+
+pub fn start() -> Player {
+  tab = open_tab("/")
+  tab.set_frame_rate(1)
+  var player = Player { tab }
+  player.go("Start the dance")
+  player
+}
+
+// Clicks a button that starts the music, and waits for the first call.
+pub fn Player.go(self, button: Str) {
+  @tab.click(button)
+  wait(1200ms)
+}
+
+pub fn Player.lit(self) -> Text? {
+  if @tab.count(css(".pad.lit")) == 0 { return none }
+  @tab.attribute(css(".pad.lit"), "aria-label")
+}
+
+pub fn Player.is_hiccup(self) -> Bool { @tab.texts(css(".speech")) == ["Hic!"] }
+
+pub fn Player.press(self, move: Str) {
+  @tab.press(["d", "f", "j", "k"][moves.find_where(it => it == move) else panic("no such move")])
+}
+
+pub fn other_than(move: Str) -> Text {
+  if move == "Star" { "Swing" } else { "Star" }
+}
+
+// Returns the call that has most often followed these two.
+pub fn Player.usual_after(self, first: Str, second: Str) -> Text {
+  var counts = Map.of(moves, move => (move, 0))
+  for i in 2..@heard.size {
+    if @heard[i - 2] == first and @heard[i - 1] == second {
+      counts.get_or_insert(@heard[i], 0) += 1
+    }
+  }
+
+  moves.max_by(move => counts.get(move) else 0) else panic("there are four moves")
+}
+
+pub fn Player.expected(self) -> Text {
+  if @heard.size < 2 { return "" }
+  @usual_after(@heard[@heard.size - 2], @heard[@heard.size - 1])
+}
+
+pub fn Player.answer(edit self, ms: Int = 400) {
+  call = @lit() else panic("no move is lit")
+  wait(ms * 1ms)
+  @press(call)
+  @heard.push(call)
+  @times.push(ms)
+  wait(240ms)
+}
+
+pub fn Player.guess(edit self, move: Str) {
+  @guesses[@heard.size] = move
+  @press(move)
+  if @lit() is not none { return @answer(0) }
+  @heard.push(move)
+  @times.push(0)
+  wait(800ms)
+}
+
+// Dances to the end of the round. `slip_cost` is added to the time of any call that's unexpected.
+// A player who doesn't guess well repeats the last call, which is always wrong.
+pub fn Player.dance_round(edit self, guesses_well: Bool = false, slip_cost: Int = 0) {
+  while @tab.is_visible("Pause") {
+    if @is_hiccup() {
+      @guess(if guesses_well { @expected() } else { copy @heard[@heard.size - 1] })
+    } else {
+      @answer(if @lit() == @expected() { 400 } else { 400 + slip_cost })
+    }
+  }
+}
+
+// Starts an evening, and stops at its first hiccup.
+pub fn at_first_hiccup() -> Player {
+  var player = start()
+  player.dance_round()
+  player.go("Start round 2")
+  while not player.is_hiccup() { player.answer() }
+  player
+}
