@@ -31,3 +31,39 @@ button.go {
 }
 
 button.go:hover { background: #fff; }
+
+.call-chip {
+  display: inline-flex;
+  align-items: baseline;
+  gap: 0.3em;
+  padding: 0.15em 0.55em;
+  border-radius: 1em;
+  background: var(--call);
+  color: var(--ink);
+  font-weight: 700;
+  line-height: 1.2;
+  white-space: nowrap;
+}
+
+.call-chip .mark { align-self: center; --mark-size: 0.95em; }
+
+/* A sheet of paper, pinned up in the dark barn. */
+.sheet {
+  display: grid;
+  grid-template-columns: minmax(0, 1fr);
+  gap: 1.1rem;
+  padding: clamp(1.1rem, 4vw, 2.75rem);
+  border-radius: 1.25rem;
+  background: var(--paper);
+  color: var(--ink);
+}
+
+.sheet :is(h1, h2, h3, p, figure) { margin: 0; }
+
+.eyebrow {
+  color: light-dark(#a3341f, #f5c14b);
+  font-size: 0.85rem;
+  font-weight: 700;
+  letter-spacing: 0.1em;
+  text-transform: uppercase;
+}

@@ -1,9 +1,12 @@
+import widgets/dialog
 import ./calls
+import ./ending { Ending }
 import ./evening
 import ./hall { Hall }
+import ./questions { Questions }
 
 fn hear(event: KeyEvent) {
-  if event.ctrl or event.alt or event.meta { return }
+  if not evening.is_in_hall or event.ctrl or event.alt or event.meta { return }
   if event.key == "Escape" { return evening.pause() }
   call = calls.for_key(event.key) else return
   event.prevent_default()
@@ -13,5 +16,15 @@ fn hear(event: KeyEvent) {
 }
 
 view Page() {
-  <main class="dark" on.keydown={hear(event)}><Hall/></main>
+  <main class="dark" on.keydown={hear(event)}>
+    match evening.scene {
+      :asking => <Questions
+        secret={evening.dance.program.pattern}
+        on.finish={evening.conclude(value)}
+      />
+      :ending(findings) => <Ending findings={findings} on.again={evening.start_over()}/>
+      else => <Hall/>
+    }
+    <dialog.ConfirmDialog/>
+  </main>
 }

@@ -3,6 +3,7 @@ import ./caller { Line }
 import ./calls { Call }
 import ./dance { Dance }
 import ./figures { Square }
+import ./findings { Belief, Findings }
 import ./program { Program }
 
 // A short gap between calls is what lets a hand start moving before the next one is read.
@@ -11,7 +12,7 @@ const cheer_time = 800ms
 const lead_in = 1200ms
 
 // Each case of the dance has the round that it's in, or that it follows.
-pub type Scene = welcome | dancing(Int) | paused(Int) | resting(Int)
+pub type Scene = welcome | dancing(Int) | paused(Int) | resting(Int) | asking | ending(Findings)
 
 pub var scene = Scene.welcome
 pub var dance = new_dance()
@@ -25,6 +26,8 @@ pub var missed: Call? = none
 var called_at: MonotonicTime? = none
 
 fn new_dance() -> Dance { Dance(Program(Random.below(1 << 48))) }
+
+pub live is_in_hall = @scene is not :asking | :ending(_)
 
 // Starts the next round, or goes on with a paused one.
 pub fn strike_up() {
@@ -63,7 +66,7 @@ pub fn press(key: Call) {
       @square.begin(key)
     }
     :dancing(_) => answer(key)
-    :paused(_) | :resting(_) => {}
+    :paused(_) | :resting(_) | :asking | :ending(_) => {}
   }
 }
 
@@ -92,6 +95,17 @@ pub fn pause() {
   @missed = none
   @scene = :paused(round)
   @line = :chatter("Catch your breath. We'll wait.")
+}
+
+pub fn leave_the_floor() { @scene = :asking }
+
+pub fn conclude(belief: Belief) { @scene = :ending(Findings(@dance, belief)) }
+
+pub fn start_over() {
+  last_secret = copy @dance.program.pattern
+  while @dance.program.pattern == last_secret { @dance = new_dance() }
+  @scene = :welcome
+  @line = :chatter("Back for more? I've got a brand new dance for you.")
 }
 
 task pause_when_away {

@@ -1,6 +1,7 @@
 // The screen on which the dancing is done. Nothing here may give the secret away, so a slip is
 // drawn just as an ordinary call is.
 import icons { Icon }
+import widgets/dialog
 import ./barn { Barn }
 import ./caller { Caller, Speech }
 import ./dancers { Dancers }
@@ -38,6 +39,7 @@ pub view Hall() {
         :dancing(_) => <Prompt/>
         :paused(_) => <Paused/>
         :resting(round) => <Rest round={round}/>
+        :asking | :ending(_) => {}
       }
     </footer>
   </div>
@@ -81,6 +83,14 @@ view Prompt() {
 view Paused() {
   <p>"The dance is paused."</p>
   <button class="go" autofocus on.click={evening.strike_up()}>"Keep dancing"</button>
+  <button class="ghost" on.click={await offer_to_leave()}>"Leave early"</button>
+}
+
+fn offer_to_leave() {
+  detail = "You'll skip to the ending, which has more to tell you if you dance all four rounds."
+  if await dialog.confirm("Call it a night?", detail: detail, accept: "Leave", decline: "Stay") {
+    evening.leave_the_floor()
+  }
 }
 
 view Rest(round: Int) {
@@ -100,5 +110,7 @@ view Rest(round: Int) {
   </p>
   if round < round_count {
     <button class="go" autofocus on.click={evening.strike_up()}>"Start round {round + 1}"</button>
+  } else {
+    <button class="go" autofocus on.click={evening.leave_the_floor()}>"Hear him out"</button>
   }
 }

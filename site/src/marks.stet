@@ -23,3 +23,7 @@ pub view Shape(call: Call) {
 pub view Mark(call: Call) {
   <svg class="mark" viewBox="-12 -12 24 24" aria-hidden="true"><Shape call={call}/></svg>
 }
+
+pub view Chip(call: Call) {
+  <span class="call-chip call-{call.name}"><Mark call={call}/>{call.label}</span>
+}

@@ -97,3 +97,36 @@ pub fn at_first_hiccup() -> Player {
   while not player.is_hiccup() { player.answer() }
   player
 }
+
+// Dances a whole evening, and stops at the first question.
+pub fn after_evening(guesses_well: Bool = false, slip_cost: Int = 0) -> Player {
+  var player = start()
+  for round in 1..=4 {
+    if round > 1 { player.go("Start round {round}") }
+    player.dance_round(guesses_well, slip_cost)
+  }
+
+  player.tab.click("Hear him out")
+  player
+}
+
+pub fn Player.leave_early(self) {
+  @tab.click("Pause")
+  @tab.click("Leave early")
+  @tab.click("Leave")
+}
+
+// Returns the two calls that the question on the screen is about.
+pub fn Player.asked(self) -> (Text, Text) {
+  calls = @tab.texts(css("h1 .call-chip"))
+  (calls[0], calls[1])
+}
+
+// Gives an impression, names the first `known` rules rightly, and has no idea of the rest.
+pub fn Player.tell(self, impression: Str, known: Int = 0) {
+  @tab.click(impression)
+  for question in 0..8 {
+    (first, second) = @asked()
+    @tab.click(if question < known { @usual_after(first, second) } else { "No idea" })
+  }
+}

@@ -1,0 +1,49 @@
+import test_tabs { css }
+import ./player { after_evening, start }
+
+with test_tabs
+
+test "good guesses from someone who noticed nothing" {
+  set_time_limit(120s)
+  player = after_evening(guesses_well: true)
+  player.tell("They seemed random", known: 2)
+  expect player.tab.texts(css("h1")) == ["Your feet already knew."]
+  expect player.tab.texts(css(".summary")) == [
+    "You took the calls for random, and named 2 of his 8 rules. Yet you guessed 24 of his 24 hiccups.",
+  ]
+}
+
+test "slow slips from someone with a hunch" {
+  set_time_limit(120s)
+  player = after_evening(slip_cost: 90)
+  player.tell("I had a hunch there was more to it")
+  expect player.tab.texts(css("h1")) == ["Your feet knew. Your head had a hunch."]
+  expect player.tab.texts(css(".summary")) == [
+    "You sensed something, but named 0 of his 8 rules. Yet you slowed down when he broke a rule.",
+  ]
+}
+
+test "both signs from someone who can name the rules" {
+  set_time_limit(120s)
+  player = after_evening(guesses_well: true, slip_cost: 90)
+  player.tell("I'm sure there was a pattern", known: 8)
+  expect player.tab.texts(css("h1")) == ["You caught him, head and feet."]
+  expect player.tab.has_text(css(".summary"), "24 hiccups, and you slowed down")
+}
+
+test "no learning is claimed without a sign of it, however sure the player is" {
+  set_time_limit(120s)
+  player = after_evening()
+  player.tell("I'm sure there was a pattern", known: 8)
+  expect player.tab.texts(css("h1")) == ["Your feet aren't telling."]
+}
+
+test "leaving at the first call still gives an ending, and then a fresh start" {
+  var player = start()
+  player.leave_early()
+  player.tell("They seemed random")
+  expect player.tab.texts(css("h1")) == ["Your feet aren't telling."]
+  player.tab.click("Dance again")
+  player.go("Start the dance")
+  expect player.tab.is_visible("Round 1 of 4") and player.lit() is not none
+}
