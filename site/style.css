@@ -9,6 +9,8 @@
   --night: #1d100c;
   --paper: #fbf1dc;
   --ink: #2a160e;
+  --slip: #c0361c;
+  --clear: #17705a;
 }
 
 html, body { background: var(--night); }
@@ -59,6 +61,8 @@ button.go:hover { background: #fff; }
 }
 
 .sheet :is(h1, h2, h3, p, figure) { margin: 0; }
+
+.sheet h2 { font-size: clamp(1.5rem, 3.5vw, 2rem); line-height: 1.15; }
 
 .eyebrow {
   color: light-dark(#a3341f, #f5c14b);

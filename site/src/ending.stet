@@ -1,6 +1,7 @@
 // The last screen, which gives the secret away and weighs the evidence.
 import ./caller { Caller }
 import ./findings { Findings }
+import ./secret { Secret }
 import ./wording
 
 pub view Ending(findings: Findings, on.again) {
@@ -13,6 +14,7 @@ pub view Ending(findings: Findings, on.again) {
         <p class="summary">{wording.summary(findings)}</p>
       </div>
     </header>
+    <Secret secret={findings.pattern}/>
     <footer>
       <button class="go" on.click={on.again()}>"Dance again"</button>
       <p>"Jeb will pick another pattern, but this time you'll be watching for it."</p>
