@@ -28,3 +28,5 @@ footer p { margin: 0; color: #d9c4a5; }
   header { flex-direction: column; padding-top: 1.25rem; text-align: center; }
   header svg { width: 8rem; }
 }
+
+.pair { display: grid; grid-template-columns: repeat(auto-fit, minmax(min(100%, 24rem), 1fr)); gap: 1.5rem; }

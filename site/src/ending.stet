@@ -2,6 +2,7 @@
 import ./caller { Caller }
 import ./findings { Findings }
 import ./secret { Secret }
+import ./witnesses { Guesses, Times }
 import ./wording
 
 pub view Ending(findings: Findings, on.again) {
@@ -15,6 +16,7 @@ pub view Ending(findings: Findings, on.again) {
       </div>
     </header>
     <Secret secret={findings.pattern}/>
+    <div class="pair"><Guesses findings={findings}/><Times findings={findings}/></div>
     <footer>
       <button class="go" on.click={on.again()}>"Dance again"</button>
       <p>"Jeb will pick another pattern, but this time you'll be watching for it."</p>

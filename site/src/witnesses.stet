@@ -1,0 +1,85 @@
+// Sets out the guesses and the times, each beside what luck would do.
+import ./charts { LuckChart, PaceChart, RoundPace }
+import ./dance { Step }
+import ./evidence { Score }
+import ./findings { Findings }
+import ./program { first_judged_round, hiccup_count, round_count }
+import ./wording
+
+pub view Guesses(findings: Findings) {
+  score = findings.guesses
+
+  <section class="sheet light witness guesses">
+    <Heading title="Your blind guesses" score={score}/>
+    if score.out_of == 0 {
+      <p>"You left before his first hiccup."</p>
+    } else {
+      <h2>"{score.points} of {score.out_of} hiccups guessed right"</h2>
+      <Tally hiccups={findings.steps.filter(step => step.cue.kind == :hiccup)}/>
+      <p>
+        "He never gave a call twice running, which left one chance in three. "
+        if score.out_of == hiccup_count {
+          {wording.odds(score)}
+        } else {
+          "You left early, and the bar is still that of all {hiccup_count} hiccups."
+        }
+      </p>
+      <LuckChart score={score} unit="right guesses of {hiccup_count}"/>
+    }
+  </section>
+}
+
+pub view Times(findings: Findings) {
+  score = findings.races
+
+  <section class="sheet light witness times">
+    <Heading title="Your reaction times" score={score}/>
+    if findings.pace is some(pace) {
+      <h2>{wording.slip_cost(pace)}</h2>
+      <PaceChart rounds={paces_by_round(findings.steps)}/>
+      <p>
+        "After the warm-up, we raced each slip against ordinary calls that took the same two keys. "
+        "The slip lost {score.points} of {score.out_of.with_noun("race", "races")}. "
+        {wording.odds(score)}
+      </p>
+      <LuckChart score={score} unit="lost races"/>
+    } else {
+      <p>"You left before there were times to compare."</p>
+    }
+  </section>
+}
+
+fn paces_by_round(steps: [Step]) -> List<RoundPace> {
+  var rounds = List<RoundPace>()
+  for round in 1..=round_count {
+    pace = evidence.pace(evidence.heats_of_round(steps, round)) else continue
+    label = if round < first_judged_round { "Warm-up" } else { "Round {round}" }
+    rounds.push(RoundPace { round, label, pace })
+  }
+
+  rounds
+}
+
+view Heading(title: Str, score: Score) {
+  <div class="row">
+    <p class="eyebrow">{title}</p>
+    <p class="stamp end" class.clear={score.is_clear()}>
+      if score.is_clear() { "Beats luck" } else { "Could be luck" }
+    </p>
+  </div>
+}
+
+// A token for each hiccup, in the order that they came.
+pub view Tally(hiccups: [Step]) {
+  <span class="tally">
+    for i, step in hiccups key i {
+      <span
+        class.right={step.is_right()}
+        role="img"
+        aria-label={if step.is_right() { "right" } else { "wrong" }}
+      >
+        if step.is_right() { "✓" } else { "×" }
+      </span>
+    }
+  </span>
+}

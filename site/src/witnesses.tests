@@ -1,0 +1,86 @@
+import test_tabs { BrowserTab, css }
+import ./player { Player, at_first_hiccup, start }
+
+with test_tabs
+
+// Guesses the first `right_guesses` hiccups. Calls take 50 ms less each round, from 550, and
+// unexpected ones take 70 ms more.
+fn evening(right_guesses: Int) -> BrowserTab {
+  var player = start()
+  for round in 1..=4 {
+    if round > 1 { player.go("Start round {round}") }
+    while player.tab.is_visible("Pause") {
+      if player.is_hiccup() {
+        last = copy player.heard[player.heard.size - 1]
+        player.guess(if player.guesses.size < right_guesses { player.expected() } else { last })
+      } else {
+        is_surprised = round > 1 and player.lit() != player.expected()
+        player.answer(600 - 50 * round + (if is_surprised { 70 } else { 0 }))
+      }
+    }
+  }
+
+  player.tab.click("Hear him out")
+  player.tell("They seemed random")
+  player.tab
+}
+
+fn number(tab: BrowserTab, selector: Str, name: Str) -> F64 {
+  tab.attribute(css(selector), name)?.to_float() else panic("{selector} has no {name}")
+}
+
+test "fourteen right guesses could be luck" {
+  set_time_limit(120s)
+  tab = evening(14)
+  expect tab.texts(css(".guesses h2")) == ["14 of 24 hiccups guessed right"]
+  expect tab.texts(css(".guesses .stamp")) == ["Could be luck"]
+  expect tab.texts(css(".guesses .tally span")).join("") == "✓".repeat(14) + "×".repeat(10)
+  expect tab.has_text(css(".guesses"), "on about 1 night in 96.")
+  expect tab.texts(css(".guesses .luck text"))
+    == ["15 or more beats luck", "Luck averages 8", "You: 14"]
+
+  // The chart has 25 slots of 16 units, from 10. The needle is in the last one before the bar.
+  expect number(tab, ".guesses .beyond", "x") == 250.0
+  expect tab.attribute(css(".guesses .needle"), "d") == "M242 22V112"
+
+  // Luck's likeliest score is 8, and it gets 7 with 16/17 of that chance.
+  expect number(tab, ".guesses .chance:nth-of-type(10)", "height").is_near(62.0, 1e-6)
+  expect number(tab, ".guesses .chance:nth-of-type(9)", "height").is_near(62.0 * 16.0 / 17.0, 1e-6)
+  expect not tab.has_text(css(".summary"), "guessed") and tab.has_text(css(".summary"), "slowed")
+}
+
+test "fifteen beat it, and the times are told round by round" {
+  set_time_limit(120s)
+  tab = evening(15)
+  expect tab.texts(css(".stamp")) == ["Beats luck", "Beats luck"]
+  expect tab.has_text(css(".guesses"), "on about 1 night in 309.")
+  expect tab.has_text(css(".summary"), "you guessed 15 of his 24 hiccups")
+  expect tab.texts(css(".times h2")) == ["70 ms slower when he broke a rule"]
+  expect tab.texts(css(".round text.ordinary")) == ["550 ms", "500 ms", "450 ms", "400 ms"]
+  expect tab.texts(css(".round text.slip")) == ["550 ms", "570 ms", "520 ms", "470 ms"]
+
+  // The scale puts 400 ms at 150 and 570 ms at 345.
+  expect number(tab, ".round:last-child circle", "cx") == 150.0
+  expect tab.attribute(css(".round:last-child .gap"), "d") == "M150 0H230"
+  races = tab.texts(css(".times .you"))[0].strip_prefix("You: ") else ""
+  expect tab.has_text(css(".times"), "The slip lost {races} of {races} races.")
+}
+
+test "someone who leaves early is held to the whole evening's bar" {
+  var player = at_first_hiccup()
+  player.guess(player.expected())
+  player.leave_early()
+  player.tell("They seemed random")
+  expect player.tab.texts(css(".guesses h2")) == ["1 of 1 hiccups guessed right"]
+  expect player.tab.texts(css(".guesses .bar")) == ["15 or more beats luck"]
+  expect player.tab.has_text(css(".guesses"), "You left early")
+}
+
+test "with nothing danced, there's nothing to chart" {
+  player = start()
+  player.leave_early()
+  player.tell("They seemed random")
+  expect player.tab.is_visible("You left before his first hiccup.")
+  expect player.tab.is_visible("You left before there were times to compare.")
+  expect player.tab.texts(css(".stamp")) == ["Could be luck", "Could be luck"]
+}
