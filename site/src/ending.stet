@@ -1,4 +1,5 @@
 // The last screen, which gives the secret away and weighs the evidence.
+import ./beliefs { Beliefs }
 import ./caller { Caller }
 import ./findings { Findings }
 import ./secret { Secret }
@@ -17,6 +18,7 @@ pub view Ending(findings: Findings, on.again) {
     </header>
     <Secret secret={findings.pattern}/>
     <div class="pair"><Guesses findings={findings}/><Times findings={findings}/></div>
+    <Beliefs findings={findings}/>
     <footer>
       <button class="go" on.click={on.again()}>"Dance again"</button>
       <p>"Jeb will pick another pattern, but this time you'll be watching for it."</p>
