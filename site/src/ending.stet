@@ -2,6 +2,7 @@
 import ./beliefs { Beliefs }
 import ./caller { Caller }
 import ./findings { Findings }
+import ./record { Record }
 import ./secret { Secret }
 import ./witnesses { Guesses, Times }
 import ./wording
@@ -19,6 +20,7 @@ pub view Ending(findings: Findings, on.again) {
     <Secret secret={findings.pattern}/>
     <div class="pair"><Guesses findings={findings}/><Times findings={findings}/></div>
     <Beliefs findings={findings}/>
+    if not findings.steps.is_empty() { <Record findings={findings}/> }
     <footer>
       <button class="go" on.click={on.again()}>"Dance again"</button>
       <p>"Jeb will pick another pattern, but this time you'll be watching for it."</p>

@@ -9,8 +9,6 @@ pub data Player {
   heard: List<Text> = [],
   // The positions in `heard` of the hiccups, and what was guessed there.
   guesses: Map<Int, Text> = Map(),
-  // How long each call took, by its position. A hiccup's is 0.
-  times: List<Int> = [],
 }
 
 pub fn start() -> Player {
@@ -64,7 +62,6 @@ pub fn Player.answer(edit self, ms: Int = 400) {
   wait(ms * 1ms)
   @press(call)
   @heard.push(call)
-  @times.push(ms)
   wait(240ms)
 }
 
@@ -73,7 +70,6 @@ pub fn Player.guess(edit self, move: Str) {
   @press(move)
   if @lit() is not none { return @answer(0) }
   @heard.push(move)
-  @times.push(0)
   wait(800ms)
 }
 

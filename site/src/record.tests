@@ -1,0 +1,81 @@
+import test_tabs { css }
+import ./player { after_evening, start }
+
+with test_tabs
+
+test "the quilt has every call, and marks just the hiccups and the calls that broke a rule" {
+  set_time_limit(120s)
+  player = after_evening()
+  player.tell("They seemed random")
+  heard = player.heard
+  var drawn = 0
+  for round in 1..=4 {
+    quilt = "figure:nth-child({round})"
+    var last = (-1, -1)
+    for patch in 1..=player.tab.count(css("{quilt} .patch")) {
+      target = css("{quilt} .patch:nth-of-type({patch})")
+      is_slip =
+        drawn >= 2 and heard[drawn] != player.usual_after(heard[drawn - 2], heard[drawn - 1])
+      kind = if player.guesses.has(drawn) {
+        "hiccup"
+      } else if is_slip {
+        "slip"
+      } else {
+        "ordinary"
+      }
+
+      name = heard[drawn].lower_ascii().replace("-", "")
+      expect player.tab.attribute(target, "class")?.starts_with("patch {kind} call-{name}") == true
+
+      // Patches are in reading order, so none hides another.
+      here = row_and_column(player.tab.attribute(target, "transform") else "")
+      expect here > last
+      last = here
+      drawn += 1
+    }
+  }
+
+  expect drawn == heard.size
+  expect player.tab.has_text(css("summary"), "He slipped 32 times.")
+}
+
+fn row_and_column(transform: Str) -> (Int, Int) {
+  (x, some(y)) = transform.replace("translate(", "").replace(")", "").cut(' ') else panic("no y")
+  (y.to_int() else panic("bad y"), x.to_int() else panic("bad x"))
+}
+
+test "the list of slips says what was due, what was called and what was pressed" {
+  set_time_limit(120s)
+  var player = start()
+  player.dance_round()
+  player.go("Start round 2")
+
+  // The player dances on to the ninth slip, and presses what the rule says there.
+  while player.is_hiccup() or player.lit() == player.expected() {
+    if player.is_hiccup() { player.guess(player.expected()) } else { player.answer() }
+  }
+
+  player.press(player.expected())
+  player.answer(777)
+  player.leave_early()
+  player.tell("They seemed random")
+  player.tab.click(css("summary"))
+  expect player.tab.texts(css("summary"))
+    == ["He slipped 9 times. You followed the rule and not his call at 1 of them."]
+
+  heard = player.heard
+  var cells = List<Text>()
+  for i in 2..heard.size {
+    due = player.usual_after(heard[i - 2], heard[i - 1])
+    if heard[i] == due { continue }
+    cells.append(
+      if i == heard.size - 1 {
+        ["{i + 1}", "2", due, heard[i], due, "777 ms"]
+      } else {
+        ["{i + 1}", "1", due, heard[i], heard[i], "400 ms"]
+      }
+    )
+  }
+
+  expect player.tab.texts(css(".record td")) == cells
+}
