@@ -54,15 +54,22 @@ button.go:hover { background: #fff; }
   display: grid;
   grid-template-columns: minmax(0, 1fr);
   gap: 1.1rem;
-  padding: clamp(1.1rem, 4vw, 2.75rem);
+  padding: clamp(1.1rem, 3.5vw, 2.5rem);
   border-radius: 1.25rem;
   background: var(--paper);
   color: var(--ink);
+
+  /* The tables take their colors from these. */
+  --background: var(--paper);
+  --card: var(--paper);
+  --border: #e4d3b2;
+  --muted: #f3e5c8;
+  --muted-foreground: #6b5540;
 }
 
 .sheet :is(h1, h2, h3, p, figure) { margin: 0; }
 
-.sheet h2 { font-size: clamp(1.5rem, 3.5vw, 2rem); line-height: 1.15; }
+.sheet h2 { font: 700 clamp(1.6rem, 3.5vw, 2.1rem) / 1.15 var(--font-heading); }
 
 .eyebrow {
   color: light-dark(#a3341f, #f5c14b);

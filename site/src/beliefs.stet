@@ -23,7 +23,7 @@ pub view Beliefs(findings: Findings) {
     <h2>"You named {findings.rules_named()} of the 8 rules"</h2>
     <p>
       "Of the calls, you said " <q>{findings.impression.answer}</q>
-      ". Picking every answer at random would name 2 or 3 rules."
+      ". Picking every answer at random would name 2 or 3 rules, on average."
     </p>
     <data_table.Table table={@table} label="Feet and head, rule by rule">
       view cell(row, field) {

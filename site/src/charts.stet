@@ -21,12 +21,24 @@ pub view LuckChart(score: Score, unit: Str) {
     aria-label="Luck averages {score.luck.average().to_fixed(0)} {unit}. You had {score.points}."
   >
     if bar < chances.size {
-      <rect class="beyond" x={bar_x} y="28" width={width - 10.0 - bar_x} height={luck_floor - 28.0}/>
+      <rect
+        class="beyond"
+        x={bar_x}
+        y="28"
+        width={width - 10.0 - bar_x}
+        height={luck_floor - 28.0}
+      />
       <text class="bar" x={width - 10.0} y="131" text-anchor="end">"{bar} or more beats luck"</text>
     }
     for points, chance in chances key points {
       height = tallest_bar * chance / peak
-      <rect class="chance" x={10.0 + (F64(points) + 0.1) * slot} y={luck_floor - height} width={slot * 0.8} height={height}/>
+      <rect
+        class="chance"
+        x={10.0 + (F64(points) + 0.1) * slot}
+        y={luck_floor - height}
+        width={slot * 0.8}
+        height={height}
+      />
     }
     <path class="axis" d="M10 {luck_floor}H{width - 10.0}"/>
     <text class="average" x="10" y="131">"Luck averages {score.luck.average().to_fixed(0)}"</text>
@@ -48,7 +60,12 @@ pub view PaceChart(rounds: [RoundPace]) {
   // A least span keeps a gap of a few milliseconds from filling the chart.
   span = max((times.max() else 0) - quickest, 150)
 
-  <svg class="pace" viewBox="0 0 {width} {rounds.size * 26 + 26}" role="group" aria-label="Typical times">
+  <svg
+    class="pace"
+    viewBox="0 0 {width} {rounds.size * 26 + 26}"
+    role="group"
+    aria-label="Typical times"
+  >
     <text class="ordinary" x="95" y="14">"● ordinary calls"</text>
     <text class="slip" x="225" y="14">"◆ slips"</text>
     <text x={width - 10.0} y="14" text-anchor="end">"slower →"</text>
@@ -69,5 +86,7 @@ pub view PaceChart(rounds: [RoundPace]) {
 }
 
 view Time(x: Int, side: Int, ms: Int, ...text) {
-  <text x={x + side * 11} y="5" text-anchor={if side > 0 { "start" } else { "end" }} ...>"{ms} ms"</text>
+  <text x={x + side * 11} y="5" text-anchor={if side > 0 { "start" } else { "end" }} ...>
+    "{ms} ms"
+  </text>
 }

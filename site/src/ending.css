@@ -30,3 +30,16 @@ footer p { margin: 0; color: #d9c4a5; }
 }
 
 .pair { display: grid; grid-template-columns: repeat(auto-fit, minmax(min(100%, 24rem), 1fr)); gap: 1.5rem; }
+
+aside {
+  display: grid;
+  grid-template-columns: repeat(auto-fit, minmax(min(100%, 20rem), 1fr));
+  gap: 1rem 3rem;
+  padding: 1.5rem 1rem 0;
+  border-top: 1px solid #4a2c1f;
+  color: #d9c4a5;
+  font-size: 0.9rem;
+}
+
+aside p { margin: 0; }
+aside strong { color: var(--paper); }

@@ -2,6 +2,7 @@
 import ./beliefs { Beliefs }
 import ./caller { Caller }
 import ./findings { Findings }
+import ./luck { long_odds }
 import ./record { Record }
 import ./secret { Secret }
 import ./witnesses { Guesses, Times }
@@ -25,5 +26,23 @@ pub view Ending(findings: Findings, on.again) {
       <button class="go" on.click={on.again()}>"Dance again"</button>
       <p>"Jeb will pick another pattern, but this time you'll be watching for it."</p>
     </footer>
+    <SmallPrint/>
   </article>
+}
+
+view SmallPrint() {
+  <aside>
+    <p>
+      <strong>"How we judge. "</strong>
+      "A score beats luck only if luck would reach it on at most 1 night in {long_odds}. There are "
+      "two scores, so luck passes for learning on at most 1 night in {long_odds / 2}. Falling short "
+      "doesn't show that you learned nothing, since five minutes can hide a small effect."
+    </p>
+    <p>
+      <strong>"Where it comes from. "</strong>
+      "This is a barn-dance version of the serial reaction time task, which Mary Jo Nissen and Peter "
+      "Bullemer described in 1987. In their study, even people with amnesia got quicker at a "
+      "repeating sequence that they didn't know was there."
+    </p>
+  </aside>
 }

@@ -114,12 +114,16 @@ view Slips(secret: Pattern, steps: List<Step>) {
 
   <details>
     <summary>
-      "He slipped {@slips.size.with_noun("time", "times")}. You followed the rule and not his call "
-      "at {@fooled} of them."
+      "He slipped {@slips.size.with_noun("time", "times")}. "
+      if @fooled > 0 {
+        "At {@fooled} of them, you pressed what the rule said and not what he did. "
+      }
+      "See every slip."
     </summary>
     <data_table.Table table={@table} label="Every slip" empty="You left before his first slip.">
       view cell(slip, field) {
         match field {
+          "number" => "No. {slip.number}"
           "due" => <Chip call={slip.due}/>
           "called" => <Chip call={slip.called}/>
           "first_key" => <Chip call={slip.first_key}/>

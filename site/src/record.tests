@@ -36,7 +36,7 @@ test "the quilt has every call, and marks just the hiccups and the calls that br
   }
 
   expect drawn == heard.size
-  expect player.tab.has_text(css("summary"), "He slipped 32 times.")
+  expect player.tab.texts(css("summary")) == ["He slipped 32 times. See every slip."]
 }
 
 fn row_and_column(transform: Str) -> (Int, Int) {
@@ -60,8 +60,9 @@ test "the list of slips says what was due, what was called and what was pressed"
   player.leave_early()
   player.tell("They seemed random")
   player.tab.click(css("summary"))
-  expect player.tab.texts(css("summary"))
-    == ["He slipped 9 times. You followed the rule and not his call at 1 of them."]
+  expect player.tab.texts(css("summary")) == [
+    "He slipped 9 times. At 1 of them, you pressed what the rule said and not what he did. See every slip.",
+  ]
 
   heard = player.heard
   var cells = List<Text>()
@@ -70,9 +71,9 @@ test "the list of slips says what was due, what was called and what was pressed"
     if heard[i] == due { continue }
     cells.append(
       if i == heard.size - 1 {
-        ["{i + 1}", "2", due, heard[i], due, "777 ms"]
+        ["No. {i + 1}", "2", due, heard[i], due, "777 ms"]
       } else {
-        ["{i + 1}", "1", due, heard[i], heard[i], "400 ms"]
+        ["No. {i + 1}", "1", due, heard[i], heard[i], "400 ms"]
       }
     )
   }

@@ -1,4 +1,4 @@
-.witness { grid-row: span 5; grid-template-rows: subgrid; padding: clamp(1.1rem, 3vw, 2.25rem); }
+.witness { grid-row: span 5; grid-template-rows: subgrid; }
 
 .stamp {
   padding: 0.15rem 0.7rem;

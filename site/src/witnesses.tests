@@ -63,7 +63,7 @@ test "fifteen beat it, and the times are told round by round" {
   expect number(tab, ".round:last-child circle", "cx") == 150.0
   expect tab.attribute(css(".round:last-child .gap"), "d") == "M150 0H230"
   races = tab.texts(css(".times .you"))[0].strip_prefix("You: ") else ""
-  expect tab.has_text(css(".times"), "The slip lost {races} of {races} races.")
+  expect tab.has_text(css(".times"), "slower on the slip in {races} of {races} races.")
 }
 
 test "someone who leaves early is held to the whole evening's bar" {

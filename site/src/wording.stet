@@ -37,12 +37,12 @@ pub fn odds(score: Score) -> Text { how_often(score.luck.chance_of_at_least(scor
 
 // The odds are rounded toward luck's side, so that they never look better than they are.
 fn how_often(chance: F64) -> Text {
-  if chance > 0.5 { return "Luck does that well more often than not." }
+  if chance > 0.5 { return "Luck alone gets that many more often than not." }
   if chance < 1e-6 {
-    return "Luck does that well on fewer than 1 night in a million."
+    return "Luck alone gets that many on fewer than 1 night in a million."
   }
 
-  "Luck does that well on about 1 night in {(1.0 / chance).floor().to_int_clamped().with_commas()}."
+  "Luck alone gets that many on about 1 night in {(1.0 / chance).floor().to_int_clamped().with_commas()}."
 }
 
 pub fn slip_cost(pace: Pace) -> Text {
@@ -51,6 +51,6 @@ pub fn slip_cost(pace: Pace) -> Text {
   "{gap.abs()} ms {if gap > 0 { "slower" } else { "quicker" }} when he broke a rule"
 }
 
-expect how_often(0.00501) == "Luck does that well on about 1 night in 199."
-expect how_often(0.0003) == "Luck does that well on about 1 night in 3,333."
+expect how_often(0.00501) == "Luck alone gets that many on about 1 night in 199."
+expect how_often(0.0003) == "Luck alone gets that many on about 1 night in 3,333."
 expect slip_cost(Pace { ordinary_ms: 420, slip_ms: 408 }) == "12 ms quicker when he broke a rule"
