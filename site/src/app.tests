@@ -1,4 +1,5 @@
 import test_tabs { css, open_tab, wait }
+import ./player { at_first_hiccup, other_than }
 
 with test_tabs
 
@@ -21,4 +22,23 @@ test "a key sends the dancers through a figure" {
   tab.press("j")
   wait(400ms)
   expect tab.attribute(css(".dancer:first-child"), "transform") != home
+}
+
+test "the moves work with the sound on and off" {
+  tab = open_tab("/")
+  tab.press("d")
+  expect tab.texts(css(".speech")) == ["Circle left!"]
+  tab.click("Turn sound off")
+  tab.press("k")
+  expect tab.texts(css(".speech")) == ["Do-si-do!"] and tab.is_visible("Turn sound on")
+}
+
+test "the band plays through a cheer, a stumble and a hiccup" {
+  set_time_limit(240s)
+  var player = at_first_hiccup()
+  player.tab.click("Turn sound on")
+  player.guess(player.expected())
+  player.press(other_than(player.lit() else ""))
+  while not player.is_hiccup() { player.answer() }
+  expect player.tab.browser_messages().is_empty()
 }

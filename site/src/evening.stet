@@ -1,4 +1,5 @@
 // The state of the page, and what each key does to it.
+import ./band
 import ./caller { Line }
 import ./calls { Call }
 import ./dance { Dance }
@@ -44,6 +45,7 @@ action call_after(delay: Duration) {
   :dancing(round) = @scene else return
   if @dance.cue()?.round != round { return rest(round) }
   @line = if @dance.audible_call() is some(call) { :call(call) } else { :hiccup }
+  if @line == :hiccup { band.hiccup() }
   @called_at = Clock.monotonic()
 }
 
@@ -63,7 +65,7 @@ pub fn press(key: Call) {
   match @scene {
     :welcome => {
       @line = :call(key)
-      @square.begin(key)
+      perform(key)
     }
     :dancing(_) => answer(key)
     :paused(_) | :resting(_) | :asking | :ending(_) => {}
@@ -75,15 +77,22 @@ fn answer(key: Call) {
   was_guess = @line == :hiccup
   if not @dance.press(key, (Clock.monotonic() - since).ms()) {
     @missed = key
+    if not was_guess { band.stumble() }
     if was_guess and @dance.audible_call() is some(call) { @line = :correction(call) }
     return
   }
 
-  @square.begin(key)
+  perform(key)
+  if was_guess { band.cheer() }
   @called_at = none
   @missed = none
   @line = if was_guess { :cheer(key) } else { :nothing }
   call_after(if was_guess { cheer_time } else { gap })
+}
+
+fn perform(call: Call) {
+  @square.begin(call)
+  band.step(call)
 }
 
 pub fn pause() {

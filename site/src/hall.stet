@@ -2,6 +2,7 @@
 // drawn just as an ordinary call is.
 import icons { Icon }
 import widgets/dialog
+import ./band
 import ./barn { Barn }
 import ./caller { Caller, Speech }
 import ./dancers { Dancers }
@@ -25,6 +26,13 @@ pub view Hall() {
           <Icon name={icons.pause}/>
         </button>
       }
+      <button
+        class="ghost icon"
+        aria-label={if band.is_muted { "Turn sound on" } else { "Turn sound off" }}
+        on.click={band.toggle_mute()}
+      >
+        <Icon name={if band.is_muted { icons.volume_x } else { icons.volume_2 }}/>
+      </button>
     </header>
     <Stage/>
     <Pads

@@ -14,6 +14,9 @@ pub data Player {
 pub fn start() -> Player {
   tab = open_tab("/")
   tab.set_frame_rate(1)
+
+  // Sound needs a real browser, in which a whole evening takes minutes.
+  tab.click("Turn sound off")
   var player = Player { tab }
   player.go("Start the dance")
   player
