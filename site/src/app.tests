@@ -1,5 +1,5 @@
 import test_tabs { css, open_tab, wait }
-import ./player { at_first_hiccup, other_than }
+import ./player { at_first_hiccup, other_than, start }
 
 with test_tabs
 
@@ -41,4 +41,25 @@ test "the band plays through a cheer, a stumble and a hiccup" {
   player.press(other_than(player.lit() else ""))
   while not player.is_hiccup() { player.answer() }
   expect player.tab.browser_messages().is_empty()
+}
+
+test "the pads and the ending fit a small phone" {
+  set_time_limit(120s)
+  var player = start()
+  tab = player.tab
+  tab.resize(360, 640)
+  for _ in 0..12 { player.answer() }
+  for pad in tab.bounding_boxes(css(".pad")) {
+    expect pad.x >= 0.0 and pad.x + pad.width <= 360.0 and pad.y + pad.height <= 640.0
+  }
+
+  expect not tab.overflows_horizontally(css("html"))
+  player.leave_early()
+  player.tell("They seemed random")
+  expect not tab.overflows_horizontally(css("html"))
+}
+
+test "clicking about at random breaks nothing" {
+  set_time_limit(120s)
+  start().tab.run_random_steps(80)
 }

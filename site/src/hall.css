@@ -34,15 +34,17 @@ h1 {
   max-width: none;
   height: 100cqh;
   translate: -50%;
-  mask-image: linear-gradient(to right, transparent, #000 8% 92%, transparent);
+  will-change: transform;
 }
+
+.scenery { mask-image: linear-gradient(to right, transparent, #000 8% 92%, transparent); }
 
 footer {
   display: flex;
   flex-wrap: wrap;
   place-content: center;
   align-items: center;
-  gap: 0.6rem 1.5rem;
+  gap: 0.9rem 1.5rem;
   padding: 0.75rem 1rem;
 }
 
@@ -60,4 +62,12 @@ footer strong, .prompt, .streak b { color: var(--paper); }
 
 @media (hover: none), (max-width: 34rem) {
   .for-keys { display: none; }
+}
+
+/* A phone on its side needs all the height that it can spare for the stage. */
+@media (max-height: 30rem) {
+  .hall { grid-template-rows: 2.25rem minmax(8rem, 1fr) auto minmax(4rem, auto); }
+  h1 { font-size: 1.05rem; }
+  .stage { margin-bottom: 0.4rem; }
+  footer { padding-block: 0.25rem; font-size: 0.8rem; }
 }

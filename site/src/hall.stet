@@ -60,8 +60,9 @@ view Stage() {
   }
 
   <div class="stage">
+    // The scenery is a picture of its own, so that it isn't painted again for each frame of dancing.
+    <svg class="scenery" viewBox="-300 0 1600 560" aria-hidden="true"><Barn lit={@bulbs_lit}/></svg>
     <svg viewBox="-300 0 1600 560" role="img" aria-label="A caller and four couples in a barn">
-      <Barn lit={@bulbs_lit}/>
       <Caller line={evening.line}/>
       <Dancers square={evening.square}/>
     </svg>

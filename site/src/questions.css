@@ -21,5 +21,6 @@ h1 { font-size: clamp(1.4rem, 4vw, 2rem); line-height: 1.55; outline: none; }
   white-space: normal;
 }
 
+.row button.end { background: rgb(42 22 14 / 0.1); }
 .choices button { flex-direction: column; --mark-size: 2rem; }
 .impressions button:hover, .choices button:hover { border-color: var(--ink); }

@@ -14,8 +14,8 @@ pub view Secret(secret: Pattern) {
       <p class="eyebrow">"The secret"</p>
       <h2>"Eight calls, round and round"</h2>
       <p>
-        "Each move is on the ring twice, so no key came up more than another, and one call never "
-        "gave away the next. Two calls did. Pick a rule to find it on the ring."
+        "Each move is on the ring twice, so no key is favored, and one call never gave away the "
+        "next. Two calls did. Pick a rule to find it on the ring."
       </p>
       <div class="rules" role="group" aria-label="The eight rules">
         for place in places {
