@@ -37,8 +37,11 @@ pub proof fn a_habit_matches_half_at_most(pattern: Pattern, habit: [Call; 4]) {
 // finger favors them.
 pub data Heat { round: Int, slip_ms: Int, ordinary_ms: List<Int> }
 
-// A tie isn't counted, which errs on the side of luck.
-fn Heat.races_lost(self) -> Int { @ordinary_ms.count(ms => ms < @slip_ms) }
+// People are a little quicker on a call that feels overdue, with nothing learned, and ordinary
+// calls are overdue more often than slips. So a race that's as close as this counts for luck.
+pub const dead_heat_ms = 5
+
+fn Heat.races_lost(self) -> Int { @ordinary_ms.count(ms => @slip_ms - ms > dead_heat_ms) }
 
 // Returns the steps whose times can be compared. A call just after a surprise or a rest is slow
 // for that reason alone, and no slip comes there.

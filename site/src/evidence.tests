@@ -38,6 +38,10 @@ test "a slip that was paused, has no rivals or is in the warm-up isn't judged" {
   expect heats_of_round(warm_up, 1).size == 1 and judged_heats(warm_up).is_empty()
 }
 
+test "a race has to be lost by more than 5 ms" {
+  expect races([Heat { round: 2, slip_ms: 500, ordinary_ms: [494, 495, 500, 506] }]).points == 1
+}
+
 test "no steps are no evidence" {
   expect not guesses([]).is_clear() and not races([]).is_clear() and pace([]) is none
 }
@@ -51,8 +55,14 @@ expect median([9, 1, 4]) == 4 and median([10, 1, 5, 2]) == 3 and median([]) is n
 
 // The rest of these tests send made-up players through whole evenings.
 
+// Returns the call that has gone longest without being heard, which people tend to expect.
+fn overdue_call(heard: [Call]) -> Call {
+  Call.all.min_by(call => heard.find_last(call) else -1) else panic("there are four calls")
+}
+
 // Returns a time with the quirks of real hands. It shrinks with practice, depends on which finger
-// follows which, is slow on going back to a key and after a surprise, and has a long tail.
+// follows which, is slow on going back to a key and after a surprise, is quick for a call that
+// feels overdue, and has a long tail.
 fn human_ms(cues: [Cue], at: Int, fingers: [Int], edit rng: random.Rng) -> Int {
   if at < 2 { return 900 }
   practice = 250.0 * (-F64(at) / 70.0).exp()
@@ -60,7 +70,9 @@ fn human_ms(cues: [Cue], at: Int, fingers: [Int], edit rng: random.Rng) -> Int {
   finger = fingers[Int(cues[at - 1].call) * 4 + Int(cues[at].call)]
   going_back = if cues[at].call == cues[at - 2].call { 40 } else { 0 }
   startled = if cues[at - 1].kind != :ordinary { 80 } else { 0 }
-  250 + (practice + noise).to_int_clamped(0, 5000) + finger + going_back + startled
+  is_overdue = at > 8 and overdue_call(cues[at - 8..at].map(cue => cue.call)) == cues[at].call
+  quirks = finger + going_back + startled - (if is_overdue { 20 } else { 0 })
+  250 + (practice + noise).to_int_clamped(0, 5000) + quirks
 }
 
 // `guess` is given the calls so far, and the right answer.
@@ -116,9 +128,7 @@ test "no habit of guessing by the last call passes" (seed: Int, habit: [Call; 4]
 test "nor does guessing the call that's overdue, going back, or carrying on across the keys" (
   seed: Int,
 ) {
-  overdue = evening(seed, 0, (heard, _) => {
-    Call.all.min_by(call => heard.find_last(call) else -1) else panic("there are four calls")
-  })
+  overdue = evening(seed, 0, (heard, _) => overdue_call(heard))
 
   back = evening(seed, 0, (heard, _) => heard[heard.size - 2])
   onward = evening(seed, 0, (heard, _) => {

@@ -39,7 +39,7 @@ pub view Times(findings: Findings) {
       <PaceChart rounds={paces_by_round(findings.steps)}/>
       <p>
         "After the warm-up, we raced each slip against ordinary calls that took the same two keys. "
-        "You were slower on the slip in {score.points} of {score.out_of.with_noun("race", "races")}. "
+        "You were over {evidence.dead_heat_ms} ms slower on the slip in {score.points} of {score.out_of.with_noun("race", "races")}. "
         {wording.odds(score)}
       </p>
       <LuckChart score={score} unit="lost races"/>
