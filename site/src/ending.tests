@@ -43,6 +43,7 @@ test "leaving at the first call still gives an ending, and then a fresh start" {
   player.leave_early()
   player.tell("They seemed random")
   expect player.tab.texts(css("h1")) == ["Your feet aren't telling."]
+  first_ring = player.tab.texts(css(".place text"))
   player.tab.click("Dance again")
   player.go("Start the dance")
   expect player.tab.is_visible("Round 1 of 4") and player.lit() is not none

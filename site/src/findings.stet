@@ -33,6 +33,10 @@ pub type Findings {
 }
 
 pub fn Findings.new(dance: Dance, belief: Belief) -> Findings {
+  claim result.pattern == dance.program.pattern and result.steps == dance.steps
+  claim result.guesses.points
+    == dance.steps.count(step => step.cue.kind == :hiccup and step.first_key == step.cue.call)
+
   secret = dance.program.pattern
   heats = evidence.judged_heats(dance.steps)
   rules = places.map(place => RuleFinding {

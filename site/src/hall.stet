@@ -60,7 +60,8 @@ view Stage() {
   }
 
   <div class="stage">
-    // The scenery is a picture of its own, so that it isn't painted again for each frame of dancing.
+    // The scenery is a picture of its own, so that it isn't painted again for each frame of
+    // dancing.
     <svg class="scenery" viewBox="-300 0 1600 560" aria-hidden="true"><Barn lit={@bulbs_lit}/></svg>
     <svg viewBox="-300 0 1600 560" role="img" aria-label="A caller and four couples in a barn">
       <Caller line={evening.line}/>

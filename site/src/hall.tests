@@ -87,3 +87,32 @@ test "a pause between two calls holds back the next" {
   wait(5s)
   expect player.lit() is none and player.tab.is_visible("The dance is paused.")
 }
+
+test "a slip looks like any other call, and nothing speaks of a pattern" {
+  set_time_limit(120s)
+  var player = start()
+  var looks = Set<Text>()
+  while player.lit() is some(call) {
+    speech = css(".speech p")
+    looks.add(
+      "{call} {player.tab.texts(speech)[0]} {player.tab.attribute(speech, "class") else ""}"
+    )
+    expect not ["pattern", "rule", "slip"].any(word => player.tab.screen().contains(word))
+    player.answer()
+  }
+
+  expect looks.size == 4
+}
+
+test "a call that was paused has no time" {
+  set_time_limit(120s)
+  var player = start()
+  for _ in 0..48 {
+    player.tab.press("escape")
+    player.go("Keep dancing")
+    player.answer(2000)
+  }
+
+  player.dance_round()
+  expect player.tab.has_text(css("footer"), "typically in 400 ms")
+}

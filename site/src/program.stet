@@ -32,6 +32,8 @@ pub type Program { pub readonly pattern: Pattern, pub readonly cues: List<Cue> }
   }
   // The first two calls have too little before them to break a rule, or to be guessed.
   claim @cues.size >= 2 and @cues[0].kind == :ordinary and @cues[1].kind == :ordinary
+  // No call comes twice running, even as a slip, so a guess has three choices.
+  claim every i in 1..@cues.size { @cues[i].call != @cues[i - 1].call }
   // The last two calls always say where on the ring the caller is.
   claim every i in 0..@cues.size { @cues[i].call == @pattern.call_at(@cues[i].place) }
   claim every i in 1..@cues.size { @cues[i].origin() == @cues[i - 1].place }
