@@ -47,4 +47,9 @@ test "leaving at the first call still gives an ending, and then a fresh start" {
   player.tab.click("Dance again")
   player.go("Start the dance")
   expect player.tab.is_visible("Round 1 of 4") and player.lit() is not none
+
+  player.leave_early()
+  player.tell("I'm sure there was a pattern")
+  expect player.tab.texts(css(".place text")) != first_ring
+  expect player.tab.texts(css(".beliefs q")) == ["I'm sure there was a pattern"]
 }
