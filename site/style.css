@@ -67,6 +67,7 @@ button.go:hover { background: #fff; }
   --muted-foreground: #6b5540;
 }
 
+.sheet :is(div:has(> table), table, tr, th, td) { background: var(--paper); }
 .sheet :is(h1, h2, h3, p, figure) { margin: 0; }
 
 .sheet h2 { font: 700 clamp(1.6rem, 3.5vw, 2.1rem) / 1.15 var(--font-heading); }

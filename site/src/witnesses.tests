@@ -35,7 +35,7 @@ test "fourteen right guesses could be luck" {
   expect tab.texts(css(".guesses h2")) == ["14 of 24 hiccups guessed right"]
   expect tab.texts(css(".guesses .stamp")) == ["Could be luck"]
   expect tab.texts(css(".guesses .tally span")).join("") == "✓".repeat(14) + "×".repeat(10)
-  expect tab.has_text(css(".guesses"), "on about 1 night in 96.")
+  expect tab.has_text(css(".guesses"), "Luck alone gets 14 or more on about 1 night in 96.")
   expect tab.texts(css(".guesses .luck text"))
     == ["15 or more beats luck", "Luck averages 8", "You: 14"]
 

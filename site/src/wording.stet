@@ -33,16 +33,17 @@ fn signs(findings: Findings) -> Text {
   found.join(", and ")
 }
 
-pub fn odds(score: Score) -> Text { how_often(score.luck.chance_of_at_least(score.points)) }
+pub fn odds(score: Score) -> Text {
+  chance = score.luck.chance_of_at_least(score.points)
+  "Luck alone gets {score.points} or more {how_often(chance)}"
+}
 
 // The odds are rounded toward luck's side, so that they never look better than they are.
 fn how_often(chance: F64) -> Text {
-  if chance > 0.5 { return "Luck alone gets that many more often than not." }
-  if chance < 1e-6 {
-    return "Luck alone gets that many on fewer than 1 night in a million."
-  }
+  if chance > 0.5 { return "more often than not." }
+  if chance < 1e-6 { return "on fewer than 1 night in a million." }
 
-  "Luck alone gets that many on about 1 night in {(1.0 / chance).floor().to_int_clamped().with_commas()}."
+  "on about 1 night in {(1.0 / chance).floor().to_int_clamped().with_commas()}."
 }
 
 pub fn slip_cost(pace: Pace) -> Text {
@@ -51,6 +52,6 @@ pub fn slip_cost(pace: Pace) -> Text {
   "{gap.abs()} ms {if gap > 0 { "slower" } else { "quicker" }} when he broke a rule"
 }
 
-expect how_often(0.00501) == "Luck alone gets that many on about 1 night in 199."
-expect how_often(0.0003) == "Luck alone gets that many on about 1 night in 3,333."
+expect how_often(0.00501) == "on about 1 night in 199."
+expect how_often(0.0003) == "on about 1 night in 3,333."
 expect slip_cost(Pace { ordinary_ms: 420, slip_ms: 408 }) == "12 ms quicker when he broke a rule"
