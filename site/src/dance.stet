@@ -19,10 +19,20 @@ pub type Dance {
   claim @steps.size <= @program.cues.size
   claim every i in 0..@steps.size { @steps[i].cue == @program.cues[i] }
 
-pub fn Dance.new(take program: Program) -> Dance { Dance { program } }
+pub fn Dance.new(take program: Program) -> Dance {
+  claim result.program == program and result.steps.is_empty()
+  claim result.stumble is none and not result.was_paused
+
+  Dance { program }
+}
 
 // Returns the cue that's to be answered, or none when the evening is over.
-pub fn Dance.cue(self) -> Cue? { @program.cues.get(@steps.size) }
+pub fn Dance.cue(self) -> Cue? {
+  claim (result is none) == (@steps.size == @program.cues.size)
+  claim if result is some(cue) { cue == @program.cues[@steps.size] }
+
+  @program.cues.get(@steps.size)
+}
 
 // Returns the call as the player may see it. A hiccup hides it until they've guessed.
 pub fn Dance.audible_call(self) -> Call? {
@@ -40,11 +50,20 @@ pub fn Dance.press(edit self, key: Call, ms: Int) -> Bool {
   claim result == ((old @cue()) is some(cue) and cue.call == key)
   claim @steps.size == old @steps.size + (if result { 1 } else { 0 })
   claim every i in 0..old @steps.size { @steps[i] == (old @steps)[i] }
+  claim @program == old @program
 
   // The first key is the one that's recorded, whatever is pressed after it.
   claim if result { @steps[@steps.size - 1].first_key == (old @stumble else key) }
   claim if result { @stumble is none }
   claim if not result and (old @cue()) is not none { @stumble == some(old @stumble else key) }
+
+  // The time is the one that was given with the right key, unless the call was paused.
+  claim if result {
+    @steps[@steps.size - 1].ms == if old @was_paused { none } else { some(ms) }
+  }
+
+  // A pause lasts through any wrong keys, and doesn't reach the next call.
+  claim @was_paused == (old @was_paused and not result)
 
   cue = @cue() else return false
   first_key = @stumble else key
@@ -59,7 +78,12 @@ pub fn Dance.press(edit self, key: Call, ms: Int) -> Bool {
   true
 }
 
-pub fn Dance.pause(edit self) { @was_paused = true }
+pub fn Dance.pause(edit self) {
+  // The call is marked and nothing else changes, so a pause can't buy a second guess.
+  claim identical(self, Dance { ..old self, was_paused: true })
+
+  @was_paused = true
+}
 
 // Counts the calls in a row that were answered with no stumble. A wrong guess doesn't end a streak.
 pub fn Dance.streak(self) -> Int {

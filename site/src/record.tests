@@ -1,5 +1,5 @@
-import test_tabs { css }
-import ./player { after_evening, start }
+import test_tabs { css, wait }
+import ./player { after_evening, other_than, start }
 
 with test_tabs
 
@@ -79,4 +79,37 @@ test "the list of slips says what was due, what was called and what was pressed"
   }
 
   expect player.tab.texts(css(".record td")) == cells
+}
+
+// The claims stop at the time that a Dance is given. This follows it from the page's clock.
+test "a slip's time runs from its call to the right key, and a paused one has none" {
+  set_time_limit(120s)
+  var player = start()
+  player.dance_round()
+  player.go("Start round 2")
+  var slips = 0
+  while slips < 4 {
+    if player.is_hiccup() {
+      player.guess(player.expected())
+      continue
+    }
+
+    if player.lit() != player.expected() {
+      slips += 1
+      wait(100ms)
+      if slips == 2 or slips == 3 { player.press(other_than(player.lit() else "")) }
+      if slips == 3 {
+        player.tab.press("escape")
+        player.go("Keep dancing")
+      }
+    }
+
+    player.answer(300 + slips)
+  }
+
+  player.leave_early()
+  player.tell("They seemed random")
+  player.tab.click(css("summary"))
+  times = player.tab.texts(css(".record td:last-child"))
+  expect times[8..] == ["401 ms", "402 ms", "Paused", "404 ms"]
 }
