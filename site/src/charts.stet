@@ -7,7 +7,7 @@ const tallest_bar = 62.0
 
 // Shows how often luck gets each score, with the player's score among them.
 pub view LuckChart(score: Score, unit: Str) {
-  chances = score.luck.chances
+  chances = score.luck.chances()
   slot = (width - 20.0) / F64(chances.size)
   peak = chances.max() else 1.0
   bar = score.luck.bar()

@@ -76,7 +76,7 @@ pub fn judged_heats(steps: [Step]) -> List<Heat> {
 // To someone who has learned nothing, a slip is a call like any other. It's then as likely to
 // finish in one position of its heat as in another, like the roll of a die.
 pub fn races(heats: [Heat]) -> Score {
-  dice = heats.map(heat => List.filled_by(heat.ordinary_ms.size + 1, face => Size(face)))
+  dice = heats.map(heat => luck.die_up_to(heat.ordinary_ms.size))
   Score {
     points: heats.sum(heat => heat.races_lost()),
     out_of: heats.sum(heat => heat.ordinary_ms.size),

@@ -25,7 +25,7 @@ test "a slip races the settled ordinary calls of its own round and place" {
   heats = judged_heats(steps)
   expect heats == [Heat { round: 2, slip_ms: 500, ordinary_ms: [400, 500, 700] }]
   expect races(heats).points == 1 and races(heats).out_of == 3
-  expect races(heats).luck.chances == [0.25, 0.25, 0.25, 0.25]
+  expect races(heats).luck.chances() == [0.25, 0.25, 0.25, 0.25]
   expect pace(heats) == Pace { ordinary_ms: 500, slip_ms: 500 }
 }
 

@@ -2,6 +2,7 @@
 import ./calls { Call }
 import ./dance { Dance, Step }
 import ./evidence { Pace, Score }
+import ./luck { is_long_shot }
 import ./pattern { Pattern, Place, Rule, places }
 
 pub table Impression | answer: Str {
@@ -62,8 +63,8 @@ pub fn Findings.rules_named(self) -> Int { @rules.count(rule => rule.is_named())
 pub fn Findings.verdict(self) -> Verdict {
   // Learning is claimed just when a score is clear of luck, whatever the player believes.
   claim (result != :unproven)
-    == (@guesses.luck.chance_of_at_least(@guesses.points) <= 0.005
-      or @races.luck.chance_of_at_least(@races.points) <= 0.005)
+    == (is_long_shot(@guesses.luck.dice, @guesses.points)
+      or is_long_shot(@races.luck.dice, @races.points))
 
   // Nobody who said that they noticed, or who named most rules, is told that they didn't notice.
   claim if result == :feet_alone { @impression == :nothing and @rules_named() < 6 }

@@ -1,47 +1,112 @@
-// What luck alone would score, worked out in full and not by a bell curve.
+// What luck alone would score. Rolls are counted in whole numbers, so nothing is lost to rounding.
+
+part proofs/luck
 
 // A score is clear of luck if luck reaches it at most once in this many evenings. The page looks
 // at two scores, so luck passes one or the other at most once in 100.
 pub const long_odds = 200
 
-// `chances[n]` is the chance of scoring exactly n.
-pub type Luck { pub readonly chances: List<F64> }
+// A die is a list of its faces. A roll is one face of each die, and scores their total.
+pub type Die = List<Size> where it.size > 0
 
-// Each die is a list of its faces, and the score is the total of one roll of each.
-pub fn Luck.of_dice(dice: [List<Size>]) -> Luck {
-  var chances: List<F64> = [1.0]
-  for faces in dice {
-    var next = List.filled(chances.size + (faces.max() else 0), 0.0)
-    for score, chance in chances {
-      for face in faces { next[score + face] += chance / F64(faces.size) }
-    }
+pub fn die_up_to(top: Size) -> Die {
+  claim result.size == top + 1 and every face in 0..=top { result[face] == face }
 
-    chances = next
-  }
-
-  Luck { chances }
+  List.filled_by(top + 1, face => Size(face))
 }
 
-pub fn Luck.chance_of_at_least(self, score: Int) -> F64 {
-  @chances[score.clamp(0, @chances.size)..].sum()
+// How many rolls score at least this much. With a score of 0, that's all of them.
+pub spec fn rolls_reaching(dice: [Die], score: Int) -> Int {
+  last = dice.last() else return Int(score <= 0)
+  last.sum(face => rolls_reaching(dice[..dice.size - 1], score - face))
+}
+
+// Whether at most 1 roll in 200 reaches the score.
+pub spec fn is_long_shot(dice: [Die], score: Int) -> Bool {
+  rolls_reaching(dice, score) * 200 <= rolls_reaching(dice, 0)
+}
+
+// `counts[n]` is the number of rolls that score at least n, up to the highest score.
+pub type Luck { pub readonly dice: List<Die>, counts: List<i128> }
+  claim are_counts_of(@dice, @counts)
+
+spec fn are_counts_of(dice: [Die], counts: [i128]) -> Bool {
+  counts.size > 0
+    and (every score in 0..counts.size { counts[score] == rolls_reaching(dice, score) })
+    and rolls_reaching(dice, counts.size) == 0
+}
+
+fn count_at(counts: [i128], score: Int) -> i128 { counts.get(max(score, 0)) else 0 }
+
+pub fn Luck.of_dice(dice: [Die]) -> Luck {
+  claim result.dice == dice
+
+  var counts: List<i128> = [1]
+  for at, die in dice {
+    invariant are_counts_of(dice[..at], counts)
+
+    var next = List<i128>()
+    top = die.max() else 0
+    for score in 0..counts.size + top {
+      invariant next.size == score
+      invariant every done in 0..score { next[done] == rolls_reaching(dice[..at + 1], done) }
+
+      var count: i128 = 0
+      for face in die { count += count_at(counts, score - face) }
+      proof one_more_die(dice[..at + 1], counts, score)
+      next.push(count)
+    }
+
+    proof one_more_die(dice[..at + 1], counts, next.size)
+    counts = next
+  }
+
+  Luck { dice, counts }
 }
 
 pub fn Luck.is_beaten_by(self, score: Int) -> Bool {
-  @chance_of_at_least(score) <= 1.0 / F64(long_odds)
+  claim result == is_long_shot(@dice, score)
+
+  proof counts_cover_every_score(@dice, @counts, score)
+  count_at(@counts, score) * long_odds <= @counts[0]
 }
 
 // Returns the lowest score that's clear of luck. If none is, that's one more than the highest.
 pub fn Luck.bar(self) -> Int {
-  claim result >= @chances.size or @is_beaten_by(result)
-  claim every score in 0..result { not @is_beaten_by(score) }
+  claim every score: Int { is_long_shot(@dice, score) == (score >= result) }
 
+  proof every_roll_reaches(@dice, -1)
   var score = 0
-  while score < @chances.size and not @is_beaten_by(score) { score += 1 }
+  while not @is_beaten_by(score) {
+    invariant not is_long_shot(@dice, score - 1)
+
+    score += 1
+  }
+
+  prove every other: Int { is_long_shot(@dice, other) == (other >= score) } by {
+    fewer_reach_more(@dice, score, other)
+    fewer_reach_more(@dice, other, score - 1)
+  }
+
   score
+}
+
+// The rest is for the ending's words and charts, and decides nothing.
+
+pub fn Luck.chance_of_at_least(self, score: Int) -> F64 {
+  F64(count_at(@counts, score)) / F64(@counts[0])
+}
+
+// Returns the chance of each exact score, from 0 to the highest.
+pub fn Luck.chances(self) -> List<F64> {
+  List.filled_by(
+    @counts.size,
+    score => F64(@counts[score] - count_at(@counts, score + 1)) / F64(@counts[0]),
+  )
 }
 
 pub fn Luck.average(self) -> F64 {
   var total = 0.0
-  for score, chance in @chances { total += F64(score) * chance }
+  for score, chance in @chances() { total += F64(score) * chance }
   total
 }

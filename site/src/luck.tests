@@ -30,7 +30,19 @@ test "the chances match a count of every roll" (a: Top, b: Top, c: Top, score: T
     }
   }
 
-  luck = Luck.of_dice([a, b, c].map(top => List.filled_by(top + 1, face => face)))
+  luck = Luck.of_dice([a, b, c].map(top => die_up_to(top)))
   expected = F64(rolls) / F64((a + 1) * (b + 1) * (c + 1))
   expect luck.chance_of_at_least(score * 2).is_near(expected, 1e-12)
+}
+
+test "a chance of exactly 1 in 200 is clear, and one of 1 in 199 isn't" {
+  expect Luck.of_dice([die_up_to(199)]).is_beaten_by(199)
+  expect not Luck.of_dice([die_up_to(198)]).is_beaten_by(198)
+}
+
+// A round is at most 25 laps, so none of the 24 judged slips has more rivals than this.
+test "the rolls of the longest evening can be counted" {
+  luck = Luck.of_dice(List.filled(24, die_up_to(25)))
+  expect luck.average().is_near(300.0, 1e-9)
+  expect not luck.is_beaten_by(0) and luck.is_beaten_by(600)
 }
