@@ -1,49 +1,31 @@
 import random
 import ./dance { Dance }
-import ./pattern { Place }
-import ./program { Cue, Kind, Program }
+import ./program { Cue, Program }
+import ./races { step }
 
-fn step(kind: Kind, place: Place, ms: Int?, round: Int = 2) -> Step {
-  Step { cue: Cue { call: :star, kind, place, round }, first_key: :star, ms }
+// Returns a slip that takes 500 ms, between ordinary calls with these times.
+fn heat(before: [Int], after: [Int]) -> List<Step> {
+  calm = List.filled(2, step(:ordinary, 0, 999))
+  calm
+    + before.map(ms => step(:ordinary, 5, ms))
+    + [step(:slip, 5, 500)]
+    + calm
+    + after.map(ms => step(:ordinary, 5, ms))
 }
 
-test "a slip races the settled ordinary calls of its own round and place" {
-  steps = [
-    step(:ordinary, 5, 111, round: 1),
-    step(:ordinary, 5, 222),  // This is too soon after the rest.
-    step(:ordinary, 0, 333),
-    step(:ordinary, 5, 400),
-    step(:hiccup, 5, 444),
-    step(:ordinary, 0, 555),
-    step(:ordinary, 5, 666),  // This is too soon after the hiccup.
-    step(:ordinary, 5, none),
-    step(:ordinary, 5, 500),
-    step(:ordinary, 5, 700),
-    step(:ordinary, 4, 100),
-    step(:slip, 5, 500),
-  ]
-  heats = judged_heats(steps)
-  expect heats == [Heat { round: 2, slip_ms: 500, ordinary_ms: [400, 500, 700] }]
-  expect races(heats).points == 1 and races(heats).out_of == 3
-  expect races(heats).luck.chances() == [0.25, 0.25, 0.25, 0.25]
-  expect pace(heats) == Pace { ordinary_ms: 500, slip_ms: 500 }
-}
-
-test "a slip that was paused, has no rivals or is in the warm-up isn't judged" {
-  lead_in = List.filled(3, step(:ordinary, 5, 400))
-  expect judged_heats(lead_in + [step(:slip, 5, 900)]).size == 1
-  expect judged_heats(lead_in + [step(:slip, 5, none)]).is_empty()
-  expect judged_heats(lead_in + [step(:slip, 6, 900)]).is_empty()
-  warm_up = List.filled(3, step(:ordinary, 5, 400, round: 1)) + [step(:slip, 5, 900, round: 1)]
-  expect heats_of_round(warm_up, 1).size == 1 and judged_heats(warm_up).is_empty()
+test "a slip is scored against its rivals, and could as well finish in any position" {
+  steps = heat([400, 500], [700, 600])
+  expect times(steps).points == 1 and times(steps).out_of == 4
+  expect times(steps).luck.chances() == [0.2, 0.2, 0.2, 0.2, 0.2]
+  expect pace(steps, races.judged(steps)) == Pace { ordinary_ms: 550, slip_ms: 500 }
 }
 
 test "a race has to be lost by more than 5 ms" {
-  expect races([Heat { round: 2, slip_ms: 500, ordinary_ms: [494, 495, 500, 506] }]).points == 1
+  expect times(heat([494, 495], [500, 506])).points == 1
 }
 
 test "no steps are no evidence" {
-  expect not guesses([]).is_clear() and not races([]).is_clear() and pace([]) is none
+  expect not guesses([]).is_clear() and not times([]).is_clear() and pace([], []) is none
 }
 
 test "fourteen right guesses aren't enough, even with no wrong ones" {
@@ -90,9 +72,7 @@ fn evening(seed: Int, slip_cost: Int, guess: fn([Call], Call) -> Call) -> List<S
   dance.steps
 }
 
-fn shows_learning(steps: [Step]) -> Bool {
-  guesses(steps).is_clear() or races(judged_heats(steps)).is_clear()
-}
+fn shows_learning(steps: [Step]) -> Bool { guesses(steps).is_clear() or times(steps).is_clear() }
 
 test "at most 1 in 100 players who learn nothing is told otherwise" {
   set_time_limit(120s)
@@ -109,12 +89,10 @@ test "at most 1 in 100 players who learn nothing is told otherwise" {
 }
 
 test "most players who lose 60 ms at a slip are found out" {
-  var found = 0
-  for seed in 0..100 {
-    if shows_learning(evening(seed, 60, (heard, _) => heard[0])) { found += 1 }
-  }
-
-  expect found >= 85
+  set_time_limit(120s)
+  found = List.filled_by(1000, seed => shows_learning(evening(seed, 60, (heard, _) => heard[0])))
+  expect found[..100].count(it => it) >= 85
+  expect found.count(it => it) >= 850
 }
 
 test "a player who guesses every hiccup has learned" (seed: Int) {
@@ -136,4 +114,50 @@ test "nor does guessing the call that's overdue, going back, or carrying on acro
   })
 
   for steps in [overdue, back, onward] { expect not guesses(steps).is_clear() }
+}
+
+// Returns the evening of a player who learned nothing. `ms` is given how far into its round a call
+// is, and each time has up to `noise` ms more.
+fn drifting(seed: Int, noise: Int, ms: fn(Int) -> Int) -> List<Step> {
+  var steps = List<Step>(), rng = random.stream(seed, 1)
+  for round in Program(seed).cues.chunks_by(cue => cue.round) {
+    for at, cue in round {
+      steps.push(Step { cue, first_key: cue.call, ms: ms(at) + rng.below(noise + 1) })
+    }
+  }
+
+  steps
+}
+
+type Drift =
+  | practice
+  | practice_with_noise
+  | slow_restart
+  | late_spurt
+  | tiring
+  | quick_middle
+  | slow_middle
+
+fn drifted(seed: Int, drift: Drift) -> List<Step> {
+  match drift {
+    :practice => drifting(seed, 40, at => 550 - 2 * at)
+    :practice_with_noise => drifting(seed, 300, at => 800 - 4 * at)
+    :slow_restart =>
+      drifting(seed, 150, at => 350 + (200.0 * (-F64(at) / 20.0).exp()).to_int_clamped(0, 200))
+    :late_spurt => drifting(seed, 100, at => if at > 60 { 350 } else { 500 })
+    :tiring => drifting(seed, 150, at => 350 + 2 * at)
+    :quick_middle => drifting(seed, 60, at => 350 + (at - 40) * (at - 40) / 10)
+    :slow_middle => drifting(seed, 60, at => max(650 - (at - 40) * (at - 40) / 10, 200))
+  }
+}
+
+test "a change of pace within each round passes for learning at most 1 time in 200" {
+  set_time_limit(240s)
+  drift = each(Drift.all)
+  var fooled = 0
+  for seed in 0..1000 {
+    if times(drifted(seed, drift)).is_clear() { fooled += 1 }
+  }
+
+  expect fooled <= 5
 }

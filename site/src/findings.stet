@@ -4,6 +4,7 @@ import ./dance { Dance, Step }
 import ./evidence { Pace, Score }
 import ./luck { is_long_shot }
 import ./pattern { Pattern, Place, Rule, places }
+import ./races
 
 pub table Impression | answer: Str {
   nothing            | "They seemed random"
@@ -27,7 +28,7 @@ pub type Findings {
   pub readonly pattern: Pattern,
   pub readonly steps: List<Step>,
   pub readonly guesses: Score,
-  pub readonly races: Score,
+  pub readonly times: Score,
   pub readonly pace: Pace?,
   pub readonly impression: Impression,
   pub readonly rules: List<RuleFinding>,
@@ -39,7 +40,6 @@ pub fn Findings.new(dance: Dance, belief: Belief) -> Findings {
     == dance.steps.count(step => step.cue.kind == :hiccup and step.first_key == step.cue.call)
 
   secret = dance.program.pattern
-  heats = evidence.judged_heats(dance.steps)
   rules = places.map(place => RuleFinding {
     place,
     rule: secret.rule_at(place),
@@ -51,8 +51,8 @@ pub fn Findings.new(dance: Dance, belief: Belief) -> Findings {
     pattern: secret,
     steps: dance.steps,
     guesses: evidence.guesses(dance.steps),
-    races: evidence.races(heats),
-    pace: evidence.pace(heats),
+    times: evidence.times(dance.steps),
+    pace: evidence.pace(dance.steps, races.judged(dance.steps)),
     impression: belief.impression,
     rules,
   }
@@ -64,12 +64,12 @@ pub fn Findings.verdict(self) -> Verdict {
   // Learning is claimed just when a score is clear of luck, whatever the player believes.
   claim (result != :unproven)
     == (is_long_shot(@guesses.luck.dice, @guesses.points)
-      or is_long_shot(@races.luck.dice, @races.points))
+      or is_long_shot(@times.luck.dice, @times.points))
 
   // Nobody who said that they noticed, or who named most rules, is told that they didn't notice.
   claim if result == :feet_alone { @impression == :nothing and @rules_named() < 6 }
 
-  if not @guesses.is_clear() and not @races.is_clear() { return :unproven }
+  if not @guesses.is_clear() and not @times.is_clear() { return :unproven }
   if @rules_named() >= rules_to_know { return :feet_and_head }
   if @impression == :nothing { :feet_alone } else { :feet_and_hunch }
 }

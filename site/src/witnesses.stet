@@ -4,6 +4,7 @@ import ./dance { Step }
 import ./evidence { Score }
 import ./findings { Findings }
 import ./program { first_judged_round, hiccup_count, round_count }
+import ./races
 import ./wording
 
 pub view Guesses(findings: Findings) {
@@ -30,7 +31,7 @@ pub view Guesses(findings: Findings) {
 }
 
 pub view Times(findings: Findings) {
-  score = findings.races
+  score = findings.times
 
   <section class="sheet light witness times">
     <Heading title="Your reaction times" score={score}/>
@@ -38,7 +39,8 @@ pub view Times(findings: Findings) {
       <h2>{wording.slip_cost(pace)}</h2>
       <PaceChart rounds={paces_by_round(findings.steps)}/>
       <p>
-        "After the warm-up, we raced each slip against ordinary calls that took the same two keys. "
+        "After the warm-up, we raced slips against ordinary calls that took the same two keys. To "
+        "allow for practice and tiring, the slip came first in half of the races. "
         "You were over {evidence.dead_heat_ms} ms slower on the slip in {score.points} of {score.out_of.with_noun("race", "races")}. "
         {wording.odds(score)}
       </p>
@@ -52,7 +54,7 @@ pub view Times(findings: Findings) {
 fn paces_by_round(steps: [Step]) -> List<RoundPace> {
   var rounds = List<RoundPace>()
   for round in 1..=round_count {
-    pace = evidence.pace(evidence.heats_of_round(steps, round)) else continue
+    pace = evidence.pace(steps, races.of_round(steps, round)) else continue
     label = if round < first_judged_round { "Warm-up" } else { "Round {round}" }
     rounds.push(RoundPace { round, label, pace })
   }

@@ -29,7 +29,7 @@ fn signs(findings: Findings) -> Text {
     found.push("you guessed {findings.guesses.points} of his {findings.guesses.out_of} hiccups")
   }
 
-  if findings.races.is_clear() { found.push("you slowed down when he broke a rule") }
+  if findings.times.is_clear() { found.push("you slowed down when he broke a rule") }
   found.join(", and ")
 }
 
