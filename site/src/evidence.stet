@@ -1,10 +1,12 @@
 // The two signs of learning: right guesses at hiccups, and lost time at slips.
 import ./calls { Call }
 import ./dance { Step }
-import ./luck { Luck, die_up_to }
+import ./luck { Luck, die_up_to, is_plain }
 import ./pattern { Pattern, places }
 import ./program { hiccup_count }
 import ./races { Race }
+
+part proofs/evidence
 
 pub data Score { points: Int, out_of: Int, luck: Luck }
 
@@ -37,12 +39,29 @@ pub proof fn a_habit_matches_half_at_most(pattern: Pattern, habit: [Call; 4]) {
 // calls are overdue more often than slips. So a race that's as close as this counts for luck.
 pub const dead_heat_ms = 5
 
+pub spec fn is_lost(steps: [Step], race: Race) -> Bool {
+  steps.get(race.slip)?.ms is some(slip_ms)
+    and steps.get(race.rival)?.ms is some(rival_ms)
+    and slip_ms - rival_ms > 5
+}
+
+pub spec fn is_score_of_races(score: Score, steps: [Step], raced: [Race]) -> Bool {
+  score.points == raced.count(race => is_lost(steps, race))
+    and score.out_of == raced.size
+    and score.luck.dice.size == steps.size
+    and every at, die in score.luck.dice {
+      is_plain(die) and die.size == raced.count(race => race.slip == at) + 1
+    }
+}
+
 fn ms_at(steps: [Step], at: Int) -> Int { steps[at].ms else panic("only timed calls are raced") }
 
 // To someone who has learned nothing, a slip is a call like any other. It's then as likely to
 // finish in one position among its rivals as in another, like the roll of a die. A call that has no
 // rivals gets a die that can only roll 0.
 pub fn times(steps: [Step]) -> Score {
+  claim is_score_of_races(result, steps, races.judged(steps))
+
   judged = races.judged(steps)
   dice = List.filled_by(steps.size, at => die_up_to(races.rival_count(judged, at)))
   Score {
@@ -50,6 +69,37 @@ pub fn times(steps: [Step]) -> Score {
     out_of: judged.size,
     luck: Luck.of_dice(dice),
   }
+}
+
+// Whether the player only ever got quicker through this round, or only ever slower. Different pairs
+// of keys aren't compared, so their fingers can be as uneven as they like.
+pub spec fn only_drifts(steps: [Step], round: Int) -> Bool {
+  never_moves(steps, round, 1) or never_moves(steps, round, -1)
+}
+
+pub spec fn never_moves(steps: [Step], round: Int, direction: Int) -> Bool {
+  every later in 0..steps.size {
+    every earlier in 0..later {
+      if steps[earlier].cue.round == round
+          and steps[later].cue.round == round
+          and steps[earlier].cue.place == steps[later].cue.place
+          and steps[earlier].ms is some(before)
+          and steps[later].ms is some(after) {
+        (after - before) * direction <= 0
+      }
+    }
+  }
+}
+
+// Practice or tiring alone is never taken for learning, however fast or unevenly it sets in.
+pub proof fn drift_is_not_learning(steps: [Step]) {
+  require every round in 2..=4 { only_drifts(steps, round) }
+  claim not times(steps).is_clear()
+
+  drift_loses_half_at_most(steps, 2, races.of_round(steps, 2))
+  drift_loses_half_at_most(steps, 3, races.of_round(steps, 3))
+  drift_loses_half_at_most(steps, 4, races.of_round(steps, 4))
+  half_is_not_clear(times(steps), steps, races.judged(steps))
 }
 
 // Returns the middle time, or the midpoint of the middle two, rounded down.

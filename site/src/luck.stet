@@ -9,8 +9,13 @@ pub const long_odds = 200
 // A die is a list of its faces. A roll is one face of each die, and scores their total.
 pub type Die = List<Size> where it.size > 0
 
+// Whether the faces are 0, 1, 2 and so on.
+pub spec fn is_plain(die: Die) -> Bool {
+  every at, face in die { face == at }
+}
+
 pub fn die_up_to(top: Size) -> Die {
-  claim result.size == top + 1 and every face in 0..=top { result[face] == face }
+  claim result.size == top + 1 and is_plain(result)
 
   List.filled_by(top + 1, face => Size(face))
 }
@@ -89,6 +94,17 @@ pub fn Luck.bar(self) -> Int {
   }
 
   score
+}
+
+// On plain dice, at least half of the rolls reach half of the highest score.
+pub proof fn half_is_no_long_shot(dice: [Die], score: Int) {
+  require every die in dice { is_plain(die) }
+  require score * 2 <= dice.sum(die => die.size - 1)
+  claim not is_long_shot(dice, score)
+
+  rolls_mirror(dice, score)
+  fewer_reach_more(dice, score, dice.sum(die => die.size - 1) + 1 - score)
+  every_roll_reaches(dice, 0)
 }
 
 // The rest is for the ending's words and charts, and decides nothing.

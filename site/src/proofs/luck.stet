@@ -66,3 +66,48 @@ proof fn one_more_die(dice: [Die], counts: [i128], score: Int) {
 
   sum_same(last, face => counted(counts, score - face), face => rolls_reaching(rest, score - face))
 }
+
+// Turning every die upside down swaps the rolls that reach a score for those that fall short of
+// its mirror image.
+proof fn rolls_mirror(dice: [Die], score: Int) {
+  require every die in dice { is_plain(die) }
+  claim rolls_reaching(dice, score)
+      + rolls_reaching(dice, dice.sum(die => die.size - 1) + 1 - score)
+    == rolls_reaching(dice, 0)
+
+  if dice.last() is some(last) {
+    rest = dice[..dice.size - 1]
+    top = rest.sum(die => die.size - 1)
+    all = rolls_reaching(rest, 0)
+    mirror = top + last.size - score
+    prove every face in 0..last.size {
+      rolls_reaching(rest, score - face) + rolls_reaching(rest, top + 1 - score + face) == all
+    } by {
+      rolls_mirror(rest, score - face)
+    }
+
+    faces_mirror(rest, last, score, top + 1 - score, all, 0)
+    prove every face in last { rolls_reaching(rest, 0 - face) == all } by {
+      every_roll_reaches(rest, 0 - face)
+    }
+
+    sum_bounds(last, face => rolls_reaching(rest, 0 - face), all, all)
+    prove rolls_reaching(dice, mirror)
+      == last.sum(face => rolls_reaching(rest, top + 1 - score + last.size - 1 - face))
+  }
+}
+
+// Pairs the faces from `from` up with the same number of faces from the bottom.
+proof fn faces_mirror(rest: [Die], die: Die, score: Int, mirror: Int, all: Int, from: Int) {
+  require is_plain(die) and 0 <= from <= die.size
+  require every face in 0..die.size {
+    rolls_reaching(rest, score - face) + rolls_reaching(rest, mirror + face) == all
+  }
+
+  claim die[from..].sum(face => rolls_reaching(rest, score - face))
+      + die[..die.size - from].sum(face => rolls_reaching(rest, mirror + die.size - 1 - face))
+    == all * (die.size - from)
+  decreases die.size - from
+
+  if from < die.size { faces_mirror(rest, die, score, mirror, all, from + 1) }
+}
