@@ -1,7 +1,7 @@
 // The two signs of learning: right guesses at hiccups, and lost time at slips.
 import ./calls { Call }
 import ./dance { Step }
-import ./luck { Luck, die_up_to, is_plain }
+import ./luck { Die, Luck, die_up_to, is_plain }
 import ./pattern { Pattern, places }
 import ./program { hiccup_count }
 import ./races { Race }
@@ -16,7 +16,22 @@ pub fn Score.is_clear(self) -> Bool { @luck.is_beaten_by(@points) }
 // is always that of a whole evening, or someone could pass by leaving after a lucky start.
 const guessing_luck = Luck.of_dice(List.filled(hiccup_count, [0, 0, 1]))
 
-pub fn guesses(steps: [Step]) -> Score {
+// It takes this many right guesses to beat that luck.
+pub const usual_bar = guessing_luck.bar()
+
+// The 24 hiccups are eight rules asked three times, so someone who always answers a rule the same
+// way needs to be lucky only eight times. Here their guesses stay as they were, and luck picks
+// which of its three possible calls each rule gives.
+pub fn habit_dice(secret: Pattern, steps: [Step]) -> List<Die> {
+  places.map(origin => {
+    asked = steps.filter(step => step.cue.kind == :hiccup and step.cue.origin() == origin)
+    choices = Call.all.filter(call => call != secret.call_at(origin))
+    Die(choices.map(call => Size(asked.count(step => step.first_key == call))))
+  })
+}
+
+// The guesses have to beat both kinds of luck, so they're set beside the one with the higher bar.
+pub fn guesses(secret: Pattern, steps: [Step]) -> Score {
   claim result.points == steps.count(s => s.cue.kind == :hiccup and s.first_key == s.cue.call)
   claim result.out_of == steps.count(s => s.cue.kind == :hiccup)
 
@@ -27,7 +42,12 @@ pub fn guesses(steps: [Step]) -> Score {
     if step.is_right() { points += 1 }
   }
 
-  Score { points, out_of, luck: guessing_luck }
+  habit_luck = Luck.of_dice(habit_dice(secret, steps))
+  Score {
+    points,
+    out_of,
+    luck: if habit_luck.bar() > usual_bar { habit_luck } else { guessing_luck },
+  }
 }
 
 // A habit such as "after Circle, try Swing" matches at most half of the rules, which is 12 guesses.

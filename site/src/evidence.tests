@@ -1,5 +1,6 @@
 import random
 import ./dance { Dance }
+import ./pattern { Place }
 import ./program { Cue, Program }
 import ./races { step }
 
@@ -25,12 +26,17 @@ test "a race has to be lost by more than 5 ms" {
 }
 
 test "no steps are no evidence" {
-  expect not guesses([]).is_clear() and not times([]).is_clear() and pace([], []) is none
+  expect not guesses(Program(1).pattern, []).is_clear()
+    and not times([]).is_clear()
+    and pace([], []) is none
 }
 
 test "fourteen right guesses aren't enough, even with no wrong ones" {
-  expect not guesses(List.filled(14, step(:hiccup, 0, 500))).is_clear()
-  expect guesses(List.filled(15, step(:hiccup, 0, 500))).is_clear()
+  program = Program(1)
+  hiccups = program.cues.filter(cue => cue.kind == :hiccup)
+  steps = hiccups.map(cue => Step { cue, first_key: cue.call, ms: 500 })
+  expect not guesses(program.pattern, steps[..14]).is_clear()
+  expect guesses(program.pattern, steps[..15]).is_clear()
 }
 
 expect median([9, 1, 4]) == 4 and median([10, 1, 5, 2]) == 3 and median([]) is none
@@ -58,7 +64,7 @@ fn human_ms(cues: [Cue], at: Int, fingers: [Int], edit rng: random.Rng) -> Int {
 }
 
 // `guess` is given the calls so far, and the right answer.
-fn evening(seed: Int, slip_cost: Int, guess: fn([Call], Call) -> Call) -> List<Step> {
+fn evening(seed: Int, slip_cost: Int, guess: fn([Call], Call) -> Call) -> Dance {
   var dance = Dance(Program(seed)), rng = random.stream(seed, 1)
   cues = dance.program.cues.list()
   calls = cues.map(cue => cue.call)
@@ -69,20 +75,24 @@ fn evening(seed: Int, slip_cost: Int, guess: fn([Call], Call) -> Call) -> List<S
     _ = dance.press(cue.call, human_ms(cues, at, fingers, edit rng) + cost)
   }
 
-  dance.steps
+  dance
 }
 
-fn shows_learning(steps: [Step]) -> Bool { guesses(steps).is_clear() or times(steps).is_clear() }
+fn guessed(dance: Dance) -> Score { guesses(dance.program.pattern, dance.steps) }
+
+fn shows_learning(dance: Dance) -> Bool {
+  guessed(dance).is_clear() or times(dance.steps).is_clear()
+}
 
 test "at most 1 in 100 players who learn nothing is told otherwise" {
   set_time_limit(120s)
   var rng = random.new(7), fooled = 0
   for seed in 0..2000 {
-    steps = evening(seed, 0, (heard, _) => {
+    dance = evening(seed, 0, (heard, _) => {
       Call.all[(Int(heard[heard.size - 1]) + 1 + rng.below(3)) % 4]
     })
 
-    if shows_learning(steps) { fooled += 1 }
+    if shows_learning(dance) { fooled += 1 }
   }
 
   expect fooled <= 20
@@ -96,11 +106,11 @@ test "most players who lose 60 ms at a slip are found out" {
 }
 
 test "a player who guesses every hiccup has learned" (seed: Int) {
-  expect guesses(evening(seed, 0, (_, right) => right)).is_clear()
+  expect guessed(evening(seed, 0, (_, right) => right)).is_clear()
 }
 
 test "no habit of guessing by the last call passes" (seed: Int, habit: [Call; 4]) {
-  expect guesses(evening(seed, 0, (heard, _) => habit[Int(heard[heard.size - 1])])).points <= 12
+  expect guessed(evening(seed, 0, (heard, _) => habit[Int(heard[heard.size - 1])])).points <= 12
 }
 
 test "nor does guessing the call that's overdue, going back, or carrying on across the keys" (
@@ -113,7 +123,65 @@ test "nor does guessing the call that's overdue, going back, or carrying on acro
     Call.all[(2 * Int(heard[heard.size - 1]) - Int(heard[heard.size - 2])).floor_mod(4)]
   })
 
-  for steps in [overdue, back, onward] { expect not guesses(steps).is_clear() }
+  for dance in [overdue, back, onward] { expect not guessed(dance).is_clear() }
+}
+
+// Returns the hiccups of an evening. `choose` is given each one's rule, and picks which of the
+// three possible calls to guess.
+fn hiccups_of(program: Program, choose: fn(Place) -> Int) -> List<Step> {
+  var steps = List<Step>()
+  for cue in program.cues.filter(it => it.kind == :hiccup) {
+    last = program.pattern.call_at(cue.origin())
+    first_key = Call.all[(Int(last) + 1 + choose(cue.origin())) % 4]
+    steps.push(Step { cue, first_key, ms: 500 })
+  }
+
+  steps
+}
+
+// One habit matches all eight rules, and 16 match seven. That's 1 in 386.
+test "of all 6,561 habits that go by the last two calls, just those that match seven rules pass" {
+  set_time_limit(120s)
+  program = Program(1)
+  var passed = 0
+  for habit in 0..6561 {
+    score = guesses(program.pattern, hiccups_of(program, rule => habit / 3.pow(rule) % 3))
+    expect score.is_clear() == (score.points >= 21)
+    if score.is_clear() { passed += 1 }
+  }
+
+  expect passed == 17
+}
+
+test "a habit that's kept to only some of the time passes at most 1 time in 200" {
+  set_time_limit(120s)
+  percent = each(25, 50, 75)
+  var fooled = 0
+  for seed in 0..4000 {
+    var rng = random.stream(seed, 1)
+    program = Program(seed)
+    habit = List.filled_by(8, _ => rng.below(3))
+    steps =
+      hiccups_of(program, rule => if rng.below(100) < percent { habit[rule] } else { rng.below(3) })
+    if guesses(program.pattern, steps).is_clear() { fooled += 1 }
+  }
+
+  expect fooled <= 20
+}
+
+test "most players who know three answers in four are found out by their guesses" {
+  set_time_limit(120s)
+  var rng = random.new(7), found = 0
+  for seed in 0..1000 {
+    dance = evening(seed, 0, (heard, right) => {
+      blind = Call.all[(Int(heard[heard.size - 1]) + 1 + rng.below(3)) % 4]
+      if rng.below(4) < 3 { right } else { blind }
+    })
+
+    if guessed(dance).is_clear() { found += 1 }
+  }
+
+  expect found >= 850
 }
 
 // Returns the evening of a player who learned nothing. `ms` is given how far into its round a call

@@ -50,13 +50,16 @@ pub fn Findings.new(dance: Dance, belief: Belief) -> Findings {
   Findings {
     pattern: secret,
     steps: dance.steps,
-    guesses: evidence.guesses(dance.steps),
+    guesses: evidence.guesses(secret, dance.steps),
     times: evidence.times(dance.steps),
     pace: evidence.pace(dance.steps, races.judged(dance.steps)),
     impression: belief.impression,
     rules,
   }
 }
+
+// Whether the player guessed so much by habit that it takes more right guesses than usual.
+pub fn Findings.has_habit(self) -> Bool { @guesses.luck.bar() > evidence.usual_bar }
 
 pub fn Findings.rules_named(self) -> Int { @rules.count(rule => rule.is_named()) }
 

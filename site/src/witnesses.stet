@@ -19,7 +19,11 @@ pub view Guesses(findings: Findings) {
       <Tally hiccups={findings.steps.filter(step => step.cue.kind == :hiccup)}/>
       <p>
         "He never gave a call twice running, which left one chance in three. "
-        if score.out_of == hiccup_count {
+        if findings.has_habit() {
+          "You often gave the same guess after the same two calls. One lucky habit can score three "
+          "times, so the bar is higher. "
+          {wording.odds(score)}
+        } else if score.out_of == hiccup_count {
           {wording.odds(score)}
         } else {
           "You left early, and the bar is still that of all {hiccup_count} hiccups."

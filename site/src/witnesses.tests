@@ -1,5 +1,5 @@
 import test_tabs { BrowserTab, css }
-import ./player { Player, at_first_hiccup, start }
+import ./player { Player, at_first_hiccup, moves, start }
 
 with test_tabs
 
@@ -54,6 +54,7 @@ test "fifteen beat it, and the times are told round by round" {
   tab = evening(15)
   expect tab.texts(css(".stamp")) == ["Beats luck", "Beats luck"]
   expect tab.has_text(css(".guesses"), "on about 1 night in 309.")
+  expect not tab.has_text(css(".guesses"), "habit")
   expect tab.has_text(css(".summary"), "you guessed 15 of his 24 hiccups")
   expect tab.texts(css(".times h2")) == ["70 ms slower when he broke a rule"]
   expect tab.texts(css(".round text.ordinary")) == ["550 ms", "500 ms", "450 ms", "400 ms"]
@@ -83,4 +84,36 @@ test "with nothing danced, there's nothing to chart" {
   expect player.tab.is_visible("You left before his first hiccup.")
   expect player.tab.is_visible("You left before there were times to compare.")
   expect player.tab.texts(css(".stamp")) == ["Could be luck", "Could be luck"]
+}
+
+test "five lucky habits make fifteen right guesses, which don't beat luck" {
+  set_time_limit(120s)
+  var player = start(), habits = Map<Text, Text>()
+  for round in 1..=4 {
+    if round > 1 { player.go("Start round {round}") }
+    while player.tab.is_visible("Pause") {
+      if not player.is_hiccup() {
+        player.answer()
+        continue
+      }
+
+      last_two = player.heard.last_items(2).list()
+      right = player.expected()
+      wrong = moves.filter(move => move != right and move != last_two[1])[0]
+      fancy = if habits.size < 5 { right } else { wrong }
+      player.guess(habits.get_or_insert(last_two.join(" "), fancy))
+    }
+  }
+
+  tab = player.tab
+  tab.click("Hear him out")
+  player.tell("They seemed random")
+  expect tab.texts(css("h1")) == ["Your feet aren't telling."]
+  expect tab.texts(css(".guesses h2")) == ["15 of 24 hiccups guessed right"]
+  expect tab.texts(css(".guesses .stamp")) == ["Could be luck"]
+  expect tab.texts(css(".guesses .bar")) == ["19 or more beats luck"]
+
+  // Of the 6,561 habits, 577 match five rules or more.
+  expect tab.has_text(css(".guesses"), "higher. Luck alone gets 15 or more on about 1 night in 11.")
+  expect tab.has_text(css("aside"), "happens to be his very pattern, we can't tell")
 }
