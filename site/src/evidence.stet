@@ -1,8 +1,8 @@
 // The two signs of learning: right guesses at hiccups, and lost time at slips.
 import ./calls { Call }
 import ./dance { Step }
-import ./luck { Die, Luck, die_up_to, is_plain }
-import ./pattern { Pattern, places }
+import ./luck { Die, Luck, die_up_to, is_long_shot, is_plain }
+import ./pattern { Pattern, Place, places }
 import ./program { hiccup_count }
 import ./races { Race }
 
@@ -23,23 +23,74 @@ pub const usual_bar = guessing_luck.bar()
 // way needs to be lucky only eight times. Here their guesses stay as they were, and luck picks
 // which of its three possible calls each rule gives.
 pub fn habit_dice(secret: Pattern, steps: [Step]) -> List<Die> {
-  places.map(origin => {
-    asked = steps.filter(step => step.cue.kind == :hiccup and step.cue.origin() == origin)
-    choices = Call.all.filter(call => call != secret.call_at(origin))
-    Die(choices.map(call => Size(asked.count(step => step.first_key == call))))
-  })
+  claim result.size == 8
+  claim every origin in 0..8 { is_die_of_rule(result[origin], secret, steps, origin) }
+
+  places.map(origin => die_of_rule(secret, steps, origin))
+}
+
+fn die_of_rule(secret: Pattern, steps: [Step], origin: Place) -> Die {
+  claim is_die_of_rule(result, secret, steps, origin)
+
+  choices = Call.all.filter(call => call != secret.call_at(origin))
+  Die(choices.map(call => times_guessed(steps, origin, call)))
+}
+
+fn times_guessed(steps: [Step], origin: Place, call: Call) -> Size {
+  steps.count(
+    step => step.cue.kind == :hiccup and step.cue.origin() == origin and step.first_key == call
+  )
+}
+
+// Whether there's a face for each call but the last one heard, with the times that it was guessed.
+pub spec fn is_die_of_rule(die: Die, secret: Pattern, steps: [Step], origin: Place) -> Bool {
+  choices = Call.all.filter(call => call != secret.call_at(origin))
+  die.size == 3 and every at, call in choices {
+    die[at] == steps.count(
+      step => step.cue.kind == :hiccup and step.cue.origin() == origin and step.first_key == call
+    )
+  }
+}
+
+pub spec fn right_guesses(steps: [Step]) -> Int {
+  steps.count(step => step.cue.kind == :hiccup and step.first_key == step.cue.call)
+}
+
+// Whether these are the dice of 24 guesses at one in three.
+pub spec fn are_blind_guesses(dice: [Die]) -> Bool {
+  dice.size == 24 and every die in dice { die == [0, 0, 1] }
+}
+
+pub proof fn it_takes_fifteen(dice: [Die], points: Int) {
+  require are_blind_guesses(dice)
+  claim is_long_shot(dice, points) == (points >= 15)
+
+  prove identical(dice, guessing_luck.dice)
+  prove guessing_luck.is_beaten_by(15) and not guessing_luck.is_beaten_by(14)
+
+  luck.a_higher_score_is_no_likelier(dice, 15, points)
+  luck.a_higher_score_is_no_likelier(dice, points, 14)
 }
 
 // The guesses have to beat both kinds of luck, so they're set beside the one with the higher bar.
 pub fn guesses(secret: Pattern, steps: [Step]) -> Score {
-  claim result.points == steps.count(s => s.cue.kind == :hiccup and s.first_key == s.cue.call)
-  claim result.out_of == steps.count(s => s.cue.kind == :hiccup)
+  claim result.points == right_guesses(steps)
+  claim result.out_of == steps.count(step => step.cue.kind == :hiccup)
+  claim are_blind_guesses(result.luck.dice) or result.luck.dice == habit_dice(secret, steps)
+  claim every points: Int {
+    is_long_shot(result.luck.dice, points)
+      == (points >= 15 and is_long_shot(habit_dice(secret, steps), points))
+  }
 
   var points = 0, out_of = 0
   for step in steps {
     if step.cue.kind != :hiccup { continue }
     out_of += 1
     if step.is_right() { points += 1 }
+  }
+
+  prove every score: Int { is_long_shot(guessing_luck.dice, score) == (score >= 15) } by {
+    it_takes_fifteen(guessing_luck.dice, score)
   }
 
   habit_luck = Luck.of_dice(habit_dice(secret, steps))

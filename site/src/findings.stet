@@ -38,6 +38,14 @@ pub fn Findings.new(dance: Dance, belief: Belief) -> Findings {
   claim result.pattern == dance.program.pattern and result.steps == dance.steps
   claim result.guesses.points
     == dance.steps.count(step => step.cue.kind == :hiccup and step.first_key == step.cue.call)
+  claim evidence.are_blind_guesses(result.guesses.luck.dice)
+    or result.guesses.luck.dice == evidence.habit_dice(dance.program.pattern, dance.steps)
+
+  // What the player said is kept as they said it.
+  claim result.impression == belief.impression
+  claim result.rules_named() == places.count(
+    place => belief.named.get(place) == some(dance.program.pattern.rule_at(place).next)
+  )
 
   secret = dance.program.pattern
   rules = places.map(place => RuleFinding {
@@ -75,4 +83,27 @@ pub fn Findings.verdict(self) -> Verdict {
   if not @guesses.is_clear() and not @times.is_clear() { return :unproven }
   if @rules_named() >= rules_to_know { return :feet_and_head }
   if @impression == :nothing { :feet_alone } else { :feet_and_hunch }
+}
+
+// This follows the verdict all the way from the record of the evening.
+pub proof fn learning_is_claimed_just_when_luck_is_beaten(dance: Dance, belief: Belief) {
+  spec right = evidence.right_guesses(dance.steps)
+  spec habit_dice = evidence.habit_dice(dance.program.pattern, dance.steps)
+  claim if Findings(dance, belief) returns findings {
+    evidence.is_score_of_races(findings.times, dance.steps, races.judged(dance.steps))
+      and if findings.verdict() returns verdict {
+        (verdict != :unproven)
+          == ((right >= 15 and is_long_shot(habit_dice, right))
+            or is_long_shot(findings.times.luck.dice, findings.times.points))
+      }
+  }
+}
+
+// Someone with under 15 right guesses, whose pace only drifted, is never told that they learned.
+pub proof fn nobody_is_flattered(dance: Dance, belief: Belief) {
+  require evidence.right_guesses(dance.steps) < 15
+  require every round in 2..=4 { evidence.only_drifts(dance.steps, round) }
+  claim if Findings(dance, belief) returns findings { findings.verdict() == :unproven }
+
+  if Findings(dance, belief) returns _ { evidence.drift_is_not_learning(dance.steps) }
 }

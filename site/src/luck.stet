@@ -96,6 +96,12 @@ pub fn Luck.bar(self) -> Int {
   score
 }
 
+pub proof fn a_higher_score_is_no_likelier(dice: [Die], low: Int, high: Int) {
+  claim if low <= high and is_long_shot(dice, low) { is_long_shot(dice, high) }
+
+  fewer_reach_more(dice, low, high)
+}
+
 // On plain dice, at least half of the rolls reach half of the highest score.
 pub proof fn half_is_no_long_shot(dice: [Die], score: Int) {
   require every die in dice { is_plain(die) }
