@@ -5,6 +5,9 @@ import ./evening
 import ./hall { Hall }
 import ./questions { Questions }
 
+// Nothing about the player is saved, by any handler.
+claim never uses Storage
+
 fn hear(event: KeyEvent) {
   if not evening.is_in_hall or event.ctrl or event.alt or event.meta { return }
   if event.key == "Escape" { return evening.pause() }

@@ -54,3 +54,43 @@ test "each rule is shown with the hiccups that hid it" {
     expect not finding.is_named()
   }
 }
+
+// How one call is met. The times can tie, be 0 or run to weeks.
+data Answer { first_key: Call, is_paused: Bool, ms: u32 }
+
+// The claims say nothing about a call that panics, so this looks for one.
+test "any way of dancing gets an ending, whenever the player leaves" (
+  seed: Int,
+  unheard: u8,
+  first: Answer,
+  rest: List<Answer>,
+  said: Belief,
+) {
+  answers = [first] + rest
+  var dance = Dance(Program(seed))
+  for at in 0..dance.program.cues.size - unheard {
+    answer = answers[at % answers.size]
+    if answer.is_paused { dance.pause() }
+    if dance.press(answer.first_key, answer.ms) { continue }
+    expect dance.press(dance.program.cues[at].call, answer.ms)
+  }
+
+  findings = Findings(dance, said)
+  expect (findings.pace is none) == (findings.times.out_of == 0)
+  expect findings.guesses.luck.bar() >= 15
+
+  // The odds that the ending prints agree with its verdict.
+  chances = [findings.guesses, findings.times].map(it => it.luck.chance_of_at_least(it.points))
+  expect (findings.verdict() != :unproven) == chances.any(chance => chance <= 0.005)
+}
+
+test "an evening with every call paused has no races" {
+  var dance = Dance(Program(3))
+  while dance.cue() is some(cue) {
+    dance.pause()
+    _ = dance.press(cue.call, if cue.kind == :slip { 900 } else { 400 })
+  }
+
+  findings = Findings(dance, belief(:nothing, 0))
+  expect findings.times.out_of == 0 and not findings.times.is_clear() and findings.pace is none
+}

@@ -117,3 +117,28 @@ test "five lucky habits make fifteen right guesses, which don't beat luck" {
   expect tab.has_text(css(".guesses"), "higher. Luck alone gets 15 or more on about 1 night in 11.")
   expect tab.has_text(css("aside"), "happens to be his very pattern, we can't tell")
 }
+
+test "someone who just gets quicker through each round loses half of the races" {
+  set_time_limit(120s)
+  var player = start()
+  for round in 1..=4 {
+    if round > 1 { player.go("Start round {round}") }
+    before = player.heard.size
+    while player.tab.is_visible("Pause") {
+      if player.is_hiccup() {
+        player.guess(copy player.heard[player.heard.size - 1])
+      } else {
+        player.answer(900 - 4 * (player.heard.size - before))
+      }
+    }
+  }
+
+  tab = player.tab
+  tab.click("Hear him out")
+  player.tell("They seemed random")
+  expect tab.texts(css("h1")) == ["Your feet aren't telling."]
+  lost = tab.texts(css(".times .you"))[0].strip_prefix("You: ")?.to_int() else panic("no score")
+  expect lost > 0 and tab.has_text(css(".times"), "on the slip in {lost} of {lost * 2} races.")
+  expect tab.has_text(css(".times"), "Luck alone gets {lost} or more on most nights.")
+  expect tab.texts(css(".times .average")) == ["Luck averages {lost}"]
+}

@@ -40,7 +40,7 @@ pub fn odds(score: Score) -> Text {
 
 // The odds are rounded toward luck's side, so that they never look better than they are.
 fn how_often(chance: F64) -> Text {
-  if chance > 0.5 { return "more often than not." }
+  if chance > 0.5 { return "on most nights." }
   if chance < 1e-6 { return "on fewer than 1 night in a million." }
 
   "on about 1 night in {(1.0 / chance).floor().to_int_clamped().with_commas()}."
