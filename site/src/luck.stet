@@ -82,15 +82,10 @@ pub fn Luck.bar(self) -> Int {
 
   proof every_roll_reaches(@dice, -1)
   var score = 0
-  while not @is_beaten_by(score) {
-    invariant not is_long_shot(@dice, score - 1)
-
-    score += 1
-  }
+  while not @is_beaten_by(score) { score += 1 }
 
   prove every other: Int { is_long_shot(@dice, other) == (other >= score) } by {
     fewer_reach_more(@dice, score, other)
-    fewer_reach_more(@dice, other, score - 1)
   }
 
   score

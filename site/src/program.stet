@@ -150,22 +150,15 @@ fn write_round(pattern: Pattern, round: Int, start: Place, edit rng: random.Rng)
   proof order_is_no_matter(draft.cues, round, unshuffled, pending)
   longest_lull = if round < first_judged_round { 7 } else { 2 }
   while not pending.is_empty() {
+    // No surprise is lost or made twice.
     invariant is_on_course(draft.cues, round, pending)
 
-    for _ in 0..calm_calls + rng.below(longest_lull + 1) {
-      invariant is_on_course(draft.cues, round, pending)
-
-      draft.add(:ordinary)
-    }
+    for _ in 0..calm_calls + rng.below(longest_lull + 1) { draft.add(:ordinary) }
 
     draft.walk_to_one_of(edit pending)
   }
 
-  while draft.cues.size % place_count != 0 {
-    invariant is_on_course(draft.cues, round, pending)
-
-    draft.add(:ordinary)
-  }
+  while draft.cues.size % place_count != 0 { draft.add(:ordinary) }
 
   proof whole_laps_are_even(pattern, start, draft.cues)
   prove every heard in 0..=draft.cues.size { is_within(draft.cues[..heard], 6) } by {

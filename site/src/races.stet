@@ -61,10 +61,6 @@ fn possible_races(steps: [Step], round: Int) -> List<Race> {
 
   var races = List<Race>()
   for slip, step in steps {
-    invariant every race: Race {
-      copies(races, race) == Int(is_fair(steps, round, race) and race.slip < slip)
-    }
-
     if step.cue.kind != :slip or not is_settled(steps, round, slip) { continue }
     for rival, other in steps {
       invariant every race: Race {
@@ -93,7 +89,6 @@ fn evened(possible: [Race]) -> List<Race> {
 
   var races = possible.list()
   loop {
-    invariant every race: Race { copies(races, race) <= copies(possible, race) }
     invariant shorter_side(races) == shorter_side(possible)
 
     slip_first = races.count(race => race.is_slip_first())

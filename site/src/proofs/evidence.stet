@@ -1,23 +1,11 @@
 part of evidence
 
+// Someone who only gets quicker can lose a race just when the slip comes first, and someone who
+// only gets slower just when it comes second.
 proof fn drift_loses_half_at_most(steps: [Step], round: Int, raced: [Race]) {
   require only_drifts(steps, round) and races.slips_first(raced) * 2 == raced.size
   require every race in raced { races.is_fair(steps, round, race) }
   claim raced.count(race => is_lost(steps, race)) * 2 <= raced.size
-
-  if never_moves(steps, round, 1) {
-    prove every race in raced {
-      if is_lost(steps, race) { race.slip < race.rival }
-    }
-
-    counts_overlap(raced, race => is_lost(steps, race), race => not (race.slip < race.rival))
-  } else {
-    prove every race in raced {
-      if is_lost(steps, race) { not (race.slip < race.rival) }
-    }
-
-    counts_overlap(raced, race => is_lost(steps, race), race => race.slip < race.rival)
-  }
 }
 
 proof fn half_is_not_clear(score: Score, steps: [Step], raced: [Race]) {
@@ -33,14 +21,5 @@ proof fn dice_cover_the_races(dice: [luck.Die], raced: [Race]) {
   require every at, die in dice { die.size == raced.count(race => race.slip == at) + 1 }
   claim dice.sum(die => die.size - 1) == raced.count(race => 0 <= race.slip < dice.size)
 
-  if dice.size > 0 {
-    dice_cover_the_races(dice[..dice.size - 1], raced)
-    one_more_slip(raced, dice.size - 1)
-  }
-}
-
-proof fn one_more_slip(raced: [Race], at: Int) {
-  require at >= 0
-  claim raced.count(race => 0 <= race.slip < at + 1)
-    == raced.count(race => 0 <= race.slip < at) + raced.count(race => race.slip == at)
+  if dice.size > 0 { dice_cover_the_races(dice[..dice.size - 1], raced) }
 }

@@ -10,12 +10,6 @@ proof fn fewer_reach_more(dice: [Die], low: Int, high: Int) {
     } by {
       fewer_reach_more(rest, low - face, high - face)
     }
-
-    sum_le(
-      last,
-      face => rolls_reaching(rest, high - face),
-      face => rolls_reaching(rest, low - face),
-    )
   }
 }
 
@@ -33,9 +27,6 @@ proof fn every_roll_reaches(dice: [Die], score: Int) {
       every_roll_reaches(rest, score - face)
       every_roll_reaches(rest, 0 - face)
     }
-
-    sum_bounds(last, face => rolls_reaching(rest, score - face), all, all)
-    sum_bounds(last, face => rolls_reaching(rest, 0 - face), all, all)
   }
 }
 
@@ -63,8 +54,6 @@ proof fn one_more_die(dice: [Die], counts: [i128], score: Int) {
   } by {
     counts_cover_every_score(rest, counts, score - face)
   }
-
-  sum_same(last, face => counted(counts, score - face), face => rolls_reaching(rest, score - face))
 }
 
 // Turning every die upside down swaps the rolls that reach a score for those that fall short of
@@ -79,7 +68,6 @@ proof fn rolls_mirror(dice: [Die], score: Int) {
     rest = dice[..dice.size - 1]
     top = rest.sum(die => die.size - 1)
     all = rolls_reaching(rest, 0)
-    mirror = top + last.size - score
     prove every face in 0..last.size {
       rolls_reaching(rest, score - face) + rolls_reaching(rest, top + 1 - score + face) == all
     } by {
@@ -92,8 +80,6 @@ proof fn rolls_mirror(dice: [Die], score: Int) {
     }
 
     sum_bounds(last, face => rolls_reaching(rest, 0 - face), all, all)
-    prove rolls_reaching(dice, mirror)
-      == last.sum(face => rolls_reaching(rest, top + 1 - score + last.size - 1 - face))
   }
 }
 

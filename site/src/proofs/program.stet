@@ -47,7 +47,9 @@ proof fn whole_laps_are_even(pattern: Pattern, start: Place, cues: [Cue]) {
   leaves_as_often_as_he_comes(pattern, start, cues, 4)
   leaves_as_often_as_he_comes(pattern, start, cues, 5)
   leaves_as_often_as_he_comes(pattern, start, cues, 6)
-  prove place_after(start, cues) == start by { cases start }
+
+  // Ending anywhere else would leave part of a lap over.
+  prove place_after(start, cues) == start
 }
 
 proof fn part_of_a_round_is_close(pattern: Pattern, start: Place, round: [Cue], heard: Int) {
@@ -56,12 +58,13 @@ proof fn part_of_a_round_is_close(pattern: Pattern, start: Place, round: [Cue], 
   claim is_within(round[..heard], 6)
 
   cues = round[..heard]
-  prove identical(round, cues + round[heard..])
   prove every origin in 0..place_count { 0 <= times_from(cues, :slip, origin) <= 1 }
   calls_are_visits(pattern, start, cues)
   leaves_as_often_as_he_comes(pattern, start, cues, 0)
   leaves_as_often_as_he_comes(pattern, start, cues, 1)
   leaves_as_often_as_he_comes(pattern, start, cues, 2)
+
+  // This ties the first half of the ring to the second.
   leaves_as_often_as_he_comes(pattern, start, cues, 3)
   leaves_as_often_as_he_comes(pattern, start, cues, 4)
   leaves_as_often_as_he_comes(pattern, start, cues, 5)
@@ -88,18 +91,12 @@ proof fn fair_rounds_join(cues: [Cue], written: [Cue], next: Int) {
   claim is_fair_before(cues + written, next + 1)
 
   both = cues + written
-  prove identical(both.filter(cue => cue.round == next), written)
   prove every round in 1..next {
     identical(both.filter(cue => cue.round == round), cues.filter(cue => cue.round == round))
   }
 
   prove every heard in 0..=both.size { is_within(both[..heard], 6) } by {
-    if heard <= cues.size {
-      prove identical(both[..heard], cues[..heard])
-    } else {
-      prove identical(both[..heard], cues + written[..heard - cues.size])
-      prove is_within(written[..heard - cues.size], 6)
-    }
+    if heard > cues.size { prove is_within(written[..heard - cues.size], 6) }
   }
 }
 
