@@ -16,27 +16,46 @@ Jeb goes round a secret ring of eight calls, one of 20 such rings. Each call is 
 
 The ending asks what you noticed, shows the ring, and looks for two signs that you learned it.
 
-- **Guesses.** A call never comes twice running, so luck gets one hiccup in three. It takes 15 of the 24 to beat luck, even if you leave early.
-- **Times.** Each slip after the first round is raced against the ordinary calls of its round that took the same key after the same key. The score is the number of races in which you were over 5 ms slower on the slip. Times run until the right key, and leave out paused calls and the two after a slip, a hiccup or a rest.
+- **Guesses.** A call never comes twice running, so luck gets one hiccup in three. It takes 15 of the 24 to beat that, even if you leave early. But each rule is asked three times, so one lucky habit can score three. Your score also has to beat what your own guesses would get if each rule's answer were drawn at random. That raises the bar to 19 for someone who always answers a rule the same way.
+- **Times.** Slips after the first round are raced against the ordinary calls of their round that took the same key after the same key. Slips tend to come early, so races are left out until the slip comes first in exactly half of each round's. The score is the number of races in which you were over 5 ms slower on the slip. Times run until the right key, and leave out paused calls and the two after a slip, a hiccup or a rest.
 
 What you say that you noticed changes how learning is described, and never whether it's claimed.
 
 ## The rules, and how each is kept
 
+The proofs are about the calls, the record and the verdict. They stop at the screen, and say nothing about a call that panics or never ends. That an evening gets written, and that any way of dancing it gets an ending, are only tested. The counts of luck's rolls are checked for overflow at run time.
+
 **Every ordinary call follows the hidden rules, and every exception is recorded.**
 - Proved: from the third call on, a call breaks the rules exactly when it's marked as a slip. The rules never disagree, and no call comes twice running.
 - Proved: the record of your evening holds the calls that you've answered, in order and with their marks. Only the right key moves the dance on, your first key is the one that's recorded, and a hiccup's call is withheld until you've guessed.
-- Only tested: that the screen shows those calls, that a slip looks like any other call, and that the ending's ring, quilt and list of slips match what was on the screen.
+- Proved: a call's recorded time is the one that came with its right key. A paused call has none, and the pause changes nothing else.
+- Only tested: that the page measures those times rightly and tells the record of each pause, that the screen shows those calls, that a slip looks like any other call, and that the ending's ring, quilt and list of slips match what was on the screen.
 
 **No key is much more common than another.**
-- Proved: each call is on the ring exactly twice.
-- Only tested: each round has the four calls exactly equally often, slips included, and each rule gets its share of slips and hiccups.
+- Proved: each call is on the ring exactly twice, and each round has the four calls exactly equally often, slips included. Whenever you leave, no call's count is more than six ahead of another's.
+- Proved: each rule has one slip in each round, and one hiccup in each round but the first.
 
 **Learning is claimed only when the results clearly exceed guessing.**
-- Proved: the verdict is one of learning exactly when the chance worked out for one of the two scores is at most 1 in 200. The score for guesses is the number of hiccups at which your first key was right. A habit of guessing by the last call alone matches at most four of the eight rules. The verdict that you didn't notice is never given if you said that you did, or named six rules.
-- Only tested: working out those chances, choosing and scoring the races, and the ending's words, figures and charts. Of 2,000 simulated players who learn nothing, but who have uneven fingers and speed up with practice, at most 20 may be told that they learned. Of 100 who lose 60 ms at a slip, at least 85 must be found out.
+- Proved: the verdict is one of learning exactly when one of the two scores is a long shot. That means that at most 1 in 200 of the rolls of luck's dice reach it, by an exact count.
+- Proved: the score for guesses is the number of hiccups at which your first key was right. It counts just when it's a long shot both for 24 guesses at one in three, which takes 15, and for your own guesses against eight random answers. A habit of guessing by the last call alone matches at most four of the eight rules.
+- Proved: the races are as described above, none is run twice, and no more are left out than it takes to even them. The score for times is counted from the recorded times, and luck's dice give a slip the same chance of each position among its rivals.
+- Proved: times that only fall through each round, or only rise, never count as learning.
+- Proved: the verdict that you didn't notice is never given if you said that you did, or named six rules.
+- Only tested: which races are left out, by a function that's given no times. So are the ending's words, odds, typical times and charts.
+- Only tested: that luck's dice are a fair picture of a person who learns nothing. These made-up players go through whole evenings:
 
-It hasn't been tried on real people, so how many of them show learning in five minutes isn't known. The odds are those of luck, and a fixed habit that goes by the last two calls could happen to fit one ring. Three likely habits that look back past the last call are tested, and don't pass. The tests run the sound's code, but nobody has listened to it.
+| Players | Told that they learned | The test allows |
+|-|-|-|
+| Uneven fingers, practice and blind guesses | 8 of 2,000 | at most 20 |
+| Seven noisy ways of speeding up or tiring within each round, by their times | 0 or 1 of 1,000 each | at most 5 |
+| Every fixed habit of guessing by the last two calls, by their guesses | 17 of 6,561 | just those |
+| Such a habit, kept to a quarter, half or three quarters of the time, by their guesses | 0.1% to 0.4% | at most 0.5% |
+| Losing 60 ms at a slip | 895 of 1,000 | at least 850 |
+| Knowing three answers in four | 98% | at least 85% |
+
+The ending's 1 night in 100 has one exception, which it states. The odds for habits are taken over all habits, and someone who comes with a habit that is one of the 20 rings will pass whenever Jeb picks it, which is 1 night in 20. Three likely habits that look back past the last call are tested, and don't pass.
+
+It hasn't been tried on real people, so how many of them show learning in five minutes isn't known. The tests run the sound's code, but nobody has listened to it. The compiler checks that the page never uses the browser's storage.
 
 ## The code
 
@@ -44,7 +63,8 @@ It's all in site/src.
 
 | Part | Files |
 |-|-|
-| The rules, with no vars or views | calls, pattern, program, dance, luck, evidence, findings |
+| The rules, with no vars or views | calls, pattern, program, dance, luck, races, evidence, findings |
+| The lemmas behind their proofs | proofs/ |
 | The state, and the sound | evening, band |
 | The dance floor | app, hall, pads, caller, barn, dancers, figures, marks |
 | The ending | questions, ending, wording, secret, witnesses, charts, beliefs, record |
