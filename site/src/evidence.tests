@@ -235,3 +235,22 @@ test "a change of pace within each round passes for learning at most 1 time in 2
 
   expect fooled <= 5
 }
+
+// Returns the evening of a player who learned nothing, and is `gain` ms quicker on whichever call
+// has gone longest unheard. Each time has up to `noise` ms more.
+fn expectant(seed: Int, gain: Int, noise: Int) -> List<Step> {
+  var steps = List<Step>(), heard = List<Call>(), rng = random.stream(seed, 1)
+  for cue in Program(seed).cues {
+    ms = if cue.call == overdue_call(heard) { 600 - gain } else { 600 }
+    steps.push(Step { cue, first_key: cue.call, ms: ms + rng.below(noise + 1) })
+    heard.push(cue.call)
+  }
+
+  steps
+}
+
+test "being 80 ms quicker on the overdue call passes for learning at most 1 time in 200" {
+  set_time_limit(120s)
+  fooled = List.filled_by(1000, seed => times(expectant(seed, 80, 150)).is_clear()).count(it => it)
+  expect fooled <= 5
+}
