@@ -173,6 +173,15 @@ pub proof fn drift_is_not_learning(steps: [Step]) {
   half_is_not_clear(times(steps), steps, races.judged(steps))
 }
 
+// Nor is being quick on overdue calls, however much quicker, and whenever the player leaves.
+pub proof fn a_head_start_is_not_learning(steps: [Step]) {
+  require every race in races.judged(steps) {
+    if is_lost(steps, race) { race.favorite(steps) == :rival }
+  }
+
+  claim not times(steps).is_clear()
+}
+
 // Returns the middle time, or the midpoint of the middle two, rounded down.
 pub fn median(ms: [Int]) -> Int? {
   if ms.is_empty() { return none }

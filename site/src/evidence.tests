@@ -254,3 +254,15 @@ test "being 80 ms quicker on the overdue call passes for learning at most 1 time
   fooled = List.filled_by(1000, seed => times(expectant(seed, 80, 150)).is_clear()).count(it => it)
   expect fooled <= 5
 }
+
+test "nor does any other gain on the overdue call, with steady hands or shaky ones" {
+  set_time_limit(120s)
+  gain = each(-100, 25, 100, 400)
+  noise = each(30, 200)
+  var fooled = 0
+  for seed in 0..1000 {
+    if times(expectant(seed, gain, noise)).is_clear() { fooled += 1 }
+  }
+
+  expect fooled <= 5
+}

@@ -1,4 +1,5 @@
 // Chooses the ordinary calls that each slip is raced against.
+import ./calls { Call }
 import ./dance { Dance, Step }
 import ./program { calm_calls, first_judged_round, round_count }
 
@@ -6,6 +7,23 @@ import ./program { calm_calls, first_judged_round, round_count }
 pub data Race { slip: Int, rival: Int }
 
 pub fn Race.is_slip_first(self) -> Bool { @slip < @rival }
+
+// Whether each of the other three calls has been heard since this step's call last was.
+pub fn is_overdue(steps: [Step], at: Int) -> Bool {
+  last_heard = steps[..at].find_last_where(step => step.cue.call == steps[at].cue.call) else -1
+  Call.all.all(call => steps[last_heard + 1..at + 1].any(step => step.cue.call == call))
+}
+
+pub type Favorite = slip | rival | neither
+
+// People expect an overdue call with nothing learned, so it has a head start on one that isn't.
+pub fn Race.favorite(self, steps: [Step]) -> Favorite {
+  match (is_overdue(steps, @slip), is_overdue(steps, @rival)) {
+    (true, false) => :slip
+    (false, true) => :rival
+    else => :neither
+  }
+}
 
 // Whether these are a slip and an ordinary call of this round that took the same two keys.
 pub spec fn is_fair(steps: [Step], round: Int, race: Race) -> Bool {

@@ -57,3 +57,18 @@ test "in each round the slip comes first in half of the races, whenever the play
     expect races.count(race => race.slip < race.rival) * 2 == races.size
   }
 }
+
+test "a call is overdue once the other three have been heard since it was" {
+  calls: List<Call> = [:circle, :swing, :star, :dosido, :swing, :dosido, :circle, :star, :circle]
+  steps = calls.map(call => Step {
+    cue: Cue { call, kind: :ordinary, place: 0, round: 2 },
+    first_key: call,
+    ms: 400,
+  })
+
+  expect List.filled_by(9, at => at).filter(at => is_overdue(steps, at)) == [3, 6, 7]
+  expect Race { slip: 6, rival: 8 }.favorite(steps) == :slip
+  expect Race { slip: 4, rival: 7 }.favorite(steps) == :rival
+  expect Race { slip: 4, rival: 5 }.favorite(steps) == :neither
+  expect Race { slip: 6, rival: 7 }.favorite(steps) == :neither
+}
