@@ -10,7 +10,7 @@ pub view LuckChart(score: Score, unit: Str) {
   chances = score.luck.chances()
   slot = (width - 20.0) / F64(chances.size)
   peak = chances.max() else 1.0
-  bar = score.luck.bar()
+  bar = score.bar()
   bar_x = 10.0 + F64(bar) * slot
   you_x = 10.0 + (F64(score.points) + 0.5) * slot
 

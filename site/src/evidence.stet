@@ -4,13 +4,32 @@ import ./dance { Step }
 import ./luck { Die, Luck, die_up_to, is_long_shot, is_plain }
 import ./pattern { Pattern, Place, places }
 import ./program { hiccup_count }
-import ./races { Race }
+import ./races { Favorite, Race }
 
 part proofs/evidence
 
-pub data Score { points: Int, out_of: Int, luck: Luck }
+// Each score has to beat two kinds of luck: one that's blind, and one that leans as people do. The
+// ending charts `luck`.
+pub data Score { points: Int, out_of: Int, luck: Luck, other_luck: Luck }
 
-pub fn Score.is_clear(self) -> Bool { @luck.is_beaten_by(@points) }
+pub spec fn Score.is_long_shot_for_both(self) -> Bool {
+  is_long_shot(@luck.dice, @points) and is_long_shot(@other_luck.dice, @points)
+}
+
+pub fn Score.is_clear(self) -> Bool {
+  @luck.is_beaten_by(@points) and @other_luck.is_beaten_by(@points)
+}
+
+pub fn Score.bar(self) -> Int {
+  claim (@points >= result) == @is_long_shot_for_both()
+
+  max(@luck.bar(), @other_luck.bar())
+}
+
+// Returns the chance of doing as well, by whichever luck is likelier to.
+pub fn Score.chance(self) -> F64 {
+  max(@luck.chance_of_at_least(@points), @other_luck.chance_of_at_least(@points))
+}
 
 // Anyone can tell that a call never comes twice running, so luck gets one guess in three. The bar
 // is always that of a whole evening, or someone could pass by leaving after a lucky start.
@@ -82,6 +101,8 @@ pub fn guesses(secret: Pattern, steps: [Step]) -> Score {
       == (points >= 15 and is_long_shot(habit_dice(secret, steps), points))
   }
 
+  claim result.is_long_shot_for_both() == is_long_shot(result.luck.dice, result.points)
+
   var points = 0, out_of = 0
   for step in steps {
     if step.cue.kind != :hiccup { continue }
@@ -94,10 +115,10 @@ pub fn guesses(secret: Pattern, steps: [Step]) -> Score {
   }
 
   habit_luck = Luck.of_dice(habit_dice(secret, steps))
-  Score {
-    points,
-    out_of,
-    luck: if habit_luck.bar() > usual_bar { habit_luck } else { guessing_luck },
+  if habit_luck.bar() > usual_bar {
+    Score { points, out_of, luck: habit_luck, other_luck: guessing_luck }
+  } else {
+    Score { points, out_of, luck: guessing_luck, other_luck: habit_luck }
   }
 }
 
@@ -106,8 +127,7 @@ pub proof fn a_habit_matches_half_at_most(pattern: Pattern, habit: [Call; 4]) {
   claim places.count(at => habit[Int(pattern.rule_at(at).second)] == pattern.rule_at(at).next) <= 4
 }
 
-// People are a little quicker on a call that feels overdue, with nothing learned, and ordinary
-// calls are overdue more often than slips. So a race that's as close as this counts for luck.
+// Hands have small quirks that no die allows for, so a race as close as this counts for luck.
 pub const dead_heat_ms = 5
 
 pub spec fn is_lost(steps: [Step], race: Race) -> Bool {
@@ -125,6 +145,28 @@ pub spec fn is_score_of_races(score: Score, steps: [Step], raced: [Race]) -> Boo
     }
 }
 
+// Counts the races of this slip that have this favorite.
+pub fn favored(steps: [Step], raced: [Race], slip: Int, favorite: Favorite) -> Size {
+  require raced.all(race => 0 <= race.slip < steps.size and 0 <= race.rival < steps.size)
+  claim never panics
+
+  raced.count(race => race.slip == slip and race.favorite(steps) == favorite)
+}
+
+pub spec fn are_overdue_dice(dice: [Die], steps: [Step], raced: [Race]) -> Bool {
+  dice.size == steps.size and every at, die in dice {
+    die.size == favored(steps, raced, at, :neither) + 1
+      and every rolled, face in die { face == favored(steps, raced, at, :rival) + rolled }
+  }
+}
+
+// Four of the eight rules give the overdue call, and only two of the slips do. So this is the luck
+// of someone who expects it: a race that has a favorite goes to it, and the rest are rolled for.
+fn overdue_die(steps: [Step], raced: [Race], slip: Int) -> Die {
+  given = favored(steps, raced, slip, :rival)
+  Die(die_up_to(favored(steps, raced, slip, :neither)).map(rolled => Size(given + rolled)))
+}
+
 fn ms_at(steps: [Step], at: Int) -> Int { steps[at].ms else panic("only timed calls are raced") }
 
 // To someone who has learned nothing, a slip is a call like any other. It's then as likely to
@@ -132,6 +174,7 @@ fn ms_at(steps: [Step], at: Int) -> Int { steps[at].ms else panic("only timed ca
 // rivals gets a die that can only roll 0.
 pub fn times(steps: [Step]) -> Score {
   claim is_score_of_races(result, steps, races.judged(steps))
+  claim are_overdue_dice(result.other_luck.dice, steps, races.judged(steps))
 
   judged = races.judged(steps)
   dice = List.filled_by(steps.size, at => die_up_to(races.rival_count(judged, at)))
@@ -139,6 +182,7 @@ pub fn times(steps: [Step]) -> Score {
     points: judged.count(race => ms_at(steps, race.slip) - ms_at(steps, race.rival) > dead_heat_ms),
     out_of: judged.size,
     luck: Luck.of_dice(dice),
+    other_luck: Luck.of_dice(List.filled_by(steps.size, at => overdue_die(steps, judged, at))),
   }
 }
 
@@ -180,6 +224,9 @@ pub proof fn a_head_start_is_not_learning(steps: [Step]) {
   }
 
   claim not times(steps).is_clear()
+
+  score = times(steps)
+  head_starts_are_not_clear(score.other_luck.dice, score.points, steps, races.judged(steps))
 }
 
 // Returns the middle time, or the midpoint of the middle two, rounded down.

@@ -31,6 +31,29 @@ test "a race has to be lost by more than 5 ms" {
   expect times(heat([494, 495], [500, 506])).points == 1
 }
 
+test "the luck of someone who expects the overdue call gives each race to its favorite" {
+  calls: List<Call> = [:circle, :swing, :star, :dosido, :swing, :dosido, :circle, :star, :circle]
+  steps = calls.map(call => Step {
+    cue: Cue { call, kind: :ordinary, place: 0, round: 2 },
+    first_key: call,
+    ms: 400,
+  })
+
+  // The calls at 3, 6 and 7 are overdue.
+  raced = [3, 4, 6].map(rival => Race { slip: 5, rival })
+    + [3, 4, 8].map(rival => Race { slip: 7, rival })
+  expect overdue_die(steps, raced, 5) == [2, 3]
+  expect overdue_die(steps, raced, 7) == [0, 1]
+  expect overdue_die(steps, raced, 3) == [0]
+}
+
+test "a score gets the higher of its two bars, and the likelier of its two chances" {
+  (low, high) = (Luck.of_dice([die_up_to(1)]), Luck.of_dice([die_up_to(3)]))
+  (luck, other_luck) = each((low, high), (high, low))
+  score = Score { points: 2, out_of: 3, luck, other_luck }
+  expect not score.is_clear() and score.bar() == 4 and score.chance() == 0.5
+}
+
 test "no steps are no evidence" {
   expect not guesses(Program(1).pattern, []).is_clear()
     and not times([]).is_clear()
@@ -107,8 +130,19 @@ test "at most 1 in 100 players who learn nothing is told otherwise" {
 test "most players who lose 60 ms at a slip are found out" {
   set_time_limit(120s)
   found = List.filled_by(1000, seed => shows_learning(evening(seed, 60, (heard, _) => heard[0])))
+  expect found[..100].count(it => it) > 50
+  expect found.count(it => it) > 500
+}
+
+test "and at least 85% of those who lose 80 ms" {
+  set_time_limit(120s)
+  found = List.filled_by(1000, seed => shows_learning(evening(seed, 80, (heard, _) => heard[0])))
   expect found[..100].count(it => it) >= 85
   expect found.count(it => it) >= 850
+}
+
+test "a player who is far slower at every slip has learned" (seed: Int) {
+  expect times(evening(seed, 6000, (heard, _) => heard[0]).steps).is_clear()
 }
 
 test "a player who guesses every hiccup has learned" (seed: Int) {

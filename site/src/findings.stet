@@ -67,15 +67,14 @@ pub fn Findings.new(dance: Dance, belief: Belief) -> Findings {
 }
 
 // Whether the player guessed so much by habit that it takes more right guesses than usual.
-pub fn Findings.has_habit(self) -> Bool { @guesses.luck.bar() > evidence.usual_bar }
+pub fn Findings.has_habit(self) -> Bool { @guesses.bar() > evidence.usual_bar }
 
 pub fn Findings.rules_named(self) -> Int { @rules.count(rule => rule.is_named()) }
 
 pub fn Findings.verdict(self) -> Verdict {
   // Learning is claimed just when a score is clear of luck, whatever the player believes.
   claim (result != :unproven)
-    == (is_long_shot(@guesses.luck.dice, @guesses.points)
-      or is_long_shot(@times.luck.dice, @times.points))
+    == (@guesses.is_long_shot_for_both() or @times.is_long_shot_for_both())
 
   // Nobody who said that they noticed, or who named most rules, is told that they didn't notice.
   claim if result == :feet_alone { @impression == :nothing and @rules_named() < 6 }
@@ -91,10 +90,15 @@ pub proof fn learning_is_claimed_just_when_luck_is_beaten(dance: Dance, belief: 
   spec habit_dice = evidence.habit_dice(dance.program.pattern, dance.steps)
   claim if Findings(dance, belief) returns findings {
     evidence.is_score_of_races(findings.times, dance.steps, races.judged(dance.steps))
+      and evidence.are_overdue_dice(
+        findings.times.other_luck.dice,
+        dance.steps,
+        races.judged(dance.steps),
+      )
       and if findings.verdict() returns verdict {
         (verdict != :unproven)
           == ((right >= 15 and is_long_shot(habit_dice, right))
-            or is_long_shot(findings.times.luck.dice, findings.times.points))
+            or findings.times.is_long_shot_for_both())
       }
   }
 }

@@ -80,7 +80,7 @@ test "any way of dancing gets an ending, whenever the player leaves" (
   expect findings.guesses.luck.bar() >= 15
 
   // The odds that the ending prints agree with its verdict.
-  chances = [findings.guesses, findings.times].map(it => it.luck.chance_of_at_least(it.points))
+  chances = [findings.guesses, findings.times].map(it => it.chance())
   expect (findings.verdict() != :unproven) == chances.any(chance => chance <= 0.005)
 }
 

@@ -108,6 +108,19 @@ pub proof fn half_is_no_long_shot(dice: [Die], score: Int) {
   every_roll_reaches(dice, 0)
 }
 
+pub spec fn starts_lowest(die: Die) -> Bool {
+  every face in die { face >= die[0] }
+}
+
+pub proof fn the_lowest_is_no_long_shot(dice: [Die], score: Int) {
+  require every die in dice { starts_lowest(die) }
+  require score <= dice.sum(die => die[0])
+  claim not is_long_shot(dice, score)
+
+  every_roll_reaches_the_lowest(dice, score)
+  every_roll_reaches(dice, 0)
+}
+
 // The rest is for the ending's words and charts, and decides nothing.
 
 pub fn Luck.chance_of_at_least(self, score: Int) -> F64 {

@@ -10,6 +10,9 @@ pub fn Race.is_slip_first(self) -> Bool { @slip < @rival }
 
 // Whether each of the other three calls has been heard since this step's call last was.
 pub fn is_overdue(steps: [Step], at: Int) -> Bool {
+  require 0 <= at < steps.size
+  claim never panics
+
   last_heard = steps[..at].find_last_where(step => step.cue.call == steps[at].cue.call) else -1
   Call.all.all(call => steps[last_heard + 1..at + 1].any(step => step.cue.call == call))
 }
@@ -18,6 +21,9 @@ pub type Favorite = slip | rival | neither
 
 // People expect an overdue call with nothing learned, so it has a head start on one that isn't.
 pub fn Race.favorite(self, steps: [Step]) -> Favorite {
+  require 0 <= @slip < steps.size and 0 <= @rival < steps.size
+  claim never panics
+
   match (is_overdue(steps, @slip), is_overdue(steps, @rival)) {
     (true, false) => :slip
     (false, true) => :rival

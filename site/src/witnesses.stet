@@ -47,6 +47,7 @@ pub view Times(findings: Findings) {
         "allow for practice and tiring, the slip came first in half of the races. "
         "You were over {evidence.dead_heat_ms} ms slower on the slip in {score.points} of {score.out_of.with_noun("race", "races")}. "
         {wording.odds(score)}
+        " Those odds and the bar also allow for being quick on whichever call he'd gone longest without."
       </p>
       <LuckChart score={score} unit="lost races"/>
     } else {

@@ -65,6 +65,7 @@ test "fifteen beat it, and the times are told round by round" {
   expect tab.attribute(css(".round:last-child .gap"), "d") == "M150 0H230"
   races = tab.texts(css(".times .you"))[0].strip_prefix("You: ") else ""
   expect tab.has_text(css(".times"), "slower on the slip in {races} of {races} races.")
+  expect tab.has_text(css(".times"), "allow for being quick on whichever call")
 }
 
 test "someone who leaves early is held to the whole evening's bar" {

@@ -34,8 +34,7 @@ fn signs(findings: Findings) -> Text {
 }
 
 pub fn odds(score: Score) -> Text {
-  chance = score.luck.chance_of_at_least(score.points)
-  "Luck alone gets {score.points} or more {how_often(chance)}"
+  "Luck alone gets {score.points} or more {how_often(score.chance())}"
 }
 
 // The odds are rounded toward luck's side, so that they never look better than they are.

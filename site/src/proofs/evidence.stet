@@ -23,3 +23,28 @@ proof fn dice_cover_the_races(dice: [luck.Die], raced: [Race]) {
 
   if dice.size > 0 { dice_cover_the_races(dice[..dice.size - 1], raced) }
 }
+
+proof fn head_starts_are_not_clear(dice: [luck.Die], points: Int, steps: [Step], raced: [Race]) {
+  require every race in raced { 0 <= race.slip < steps.size and 0 <= race.rival < steps.size }
+  require are_overdue_dice(dice, steps, raced)
+  require points == raced.count(race => is_lost(steps, race))
+  require every race in raced {
+    if is_lost(steps, race) { race.favorite(steps) == :rival }
+  }
+
+  claim not luck.is_long_shot(dice, points)
+
+  dice_cover_the_head_starts(dice, steps, raced)
+  luck.the_lowest_is_no_long_shot(dice, points)
+}
+
+proof fn dice_cover_the_head_starts(dice: [luck.Die], steps: [Step], raced: [Race]) {
+  require every race in raced { 0 <= race.slip < steps.size and 0 <= race.rival < steps.size }
+  require every at, die in dice { die[0] == favored(steps, raced, at, :rival) }
+  claim dice.sum(die => die[0])
+    == raced.count(race => 0 <= race.slip < dice.size and race.favorite(steps) == :rival)
+
+  if dice.size > 0 {
+    dice_cover_the_head_starts(dice[..dice.size - 1], steps, raced)
+  }
+}

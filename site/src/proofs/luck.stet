@@ -97,3 +97,19 @@ proof fn faces_mirror(rest: [Die], die: Die, score: Int, mirror: Int, all: Int, 
 
   if from < die.size { faces_mirror(rest, die, score, mirror, all, from + 1) }
 }
+
+proof fn every_roll_reaches_the_lowest(dice: [Die], score: Int) {
+  require every die in dice { starts_lowest(die) }
+  require score <= dice.sum(die => die[0])
+  claim rolls_reaching(dice, score) == rolls_reaching(dice, 0)
+
+  if dice.last() is some(last) {
+    rest = dice[..dice.size - 1]
+    prove every face in last {
+      rolls_reaching(rest, score - face) == rolls_reaching(rest, 0 - face)
+    } by {
+      every_roll_reaches_the_lowest(rest, score - face)
+      every_roll_reaches(rest, 0 - face)
+    }
+  }
+}
