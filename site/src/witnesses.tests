@@ -143,3 +143,24 @@ test "someone who just gets quicker through each round loses half of the races" 
   expect tab.has_text(css(".times"), "Luck alone gets {lost} or more on most nights.")
   expect tab.texts(css(".times .average")) == ["Luck averages {lost}"]
 }
+
+test "uneven fingers alone aren't told as time lost at slips" {
+  set_time_limit(120s)
+  var player = start()
+  for round in 1..=4 {
+    if round > 1 { player.go("Start round {round}") }
+    while player.tab.is_visible("Pause") {
+      if player.lit() is some(call) {
+        player.answer(700 - 70 * round + 50 * (moves.find(call) else panic("it's a move")))
+      } else {
+        player.guess(copy player.heard[player.heard.size - 1])
+      }
+    }
+  }
+
+  tab = player.tab
+  tab.click("Hear him out")
+  player.tell("They seemed random")
+  expect tab.texts(css(".round text.slip")) == tab.texts(css(".round text.ordinary"))
+  expect tab.texts(css(".times h2")) == ["Just as quick when he broke a rule"]
+}
