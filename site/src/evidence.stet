@@ -169,6 +169,8 @@ fn overdue_die(steps: [Step], raced: [Race], slip: Int) -> Die {
 
 fn ms_at(steps: [Step], at: Int) -> Int { steps[at].ms else panic("only timed calls are raced") }
 
+fn ms_lost(steps: [Step], race: Race) -> Int { ms_at(steps, race.slip) - ms_at(steps, race.rival) }
+
 // To someone who has learned nothing, a slip is a call like any other. It's then as likely to
 // finish in one position among its rivals as in another, like the roll of a die. A call that has no
 // rivals gets a die that can only roll 0.
@@ -179,7 +181,7 @@ pub fn times(steps: [Step]) -> Score {
   judged = races.judged(steps)
   dice = List.filled_by(steps.size, at => die_up_to(races.rival_count(judged, at)))
   Score {
-    points: judged.count(race => ms_at(steps, race.slip) - ms_at(steps, race.rival) > dead_heat_ms),
+    points: judged.count(race => ms_lost(steps, race) > dead_heat_ms),
     out_of: judged.size,
     luck: Luck.of_dice(dice),
     other_luck: Luck.of_dice(List.filled_by(steps.size, at => overdue_die(steps, judged, at))),
@@ -240,6 +242,15 @@ pub data Pace { ordinary_ms: Int, slip_ms: Int }
 
 // Returns the typical times of the calls in these races.
 pub fn pace(steps: [Step], raced: [Race]) -> Pace? {
+  claim (result is none) == raced.is_empty()
+
+  // The gap that's told is a middling one, so it can't say the opposite of most of the races.
+  claim if result is some(told) {
+    raced.count(race => ms_lost(steps, race) > told.slip_ms - told.ordinary_ms) * 2 <= raced.size
+      and raced.count(race => ms_lost(steps, race) < told.slip_ms - told.ordinary_ms) * 2
+        <= raced.size
+  }
+
   slips = raced.chunks_by(race => race.slip).map(heat => heat[0].slip)
   Pace {
     ordinary_ms: try median(raced.map(race => ms_at(steps, race.rival))),

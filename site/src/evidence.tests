@@ -27,6 +27,23 @@ test "a slip counts once toward the typical time, however many rivals it has" {
   expect pace(steps, raced) == Pace { ordinary_ms: 30, slip_ms: 200 }
 }
 
+test "the time lost at a slip is told exactly, whatever the fingers and the rounds add" (
+  seed: Int,
+  cost: i8,
+) {
+  var rng = random.stream(seed, 1)
+  fingers = List.filled_by(8, _ => rng.below(300))
+  rounds = List.filled_by(4, _ => 200 + rng.below(300))
+  steps = Program(seed).cues.map(cue => {
+    ms = fingers[cue.place]
+      + rounds[cue.round - 1]
+      + (if cue.kind == :slip { Int(cost) } else { 0 })
+    Step { cue, first_key: cue.call, ms }
+  })
+
+  expect pace(steps, races.judged(steps)) is some(told) and told.slip_ms - told.ordinary_ms == cost
+}
+
 test "a race has to be lost by more than 5 ms" {
   expect times(heat([494, 495], [500, 506])).points == 1
 }
