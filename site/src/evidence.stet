@@ -181,7 +181,7 @@ pub fn times(steps: [Step]) -> Score {
   judged = races.judged(steps)
   dice = List.filled_by(steps.size, at => die_up_to(races.rival_count(judged, at)))
   Score {
-    points: judged.count(race => ms_lost(steps, race) > dead_heat_ms),
+    points: judged.count(race => ms_at(steps, race.slip) - ms_at(steps, race.rival) > dead_heat_ms),
     out_of: judged.size,
     luck: Luck.of_dice(dice),
     other_luck: Luck.of_dice(List.filled_by(steps.size, at => overdue_die(steps, judged, at))),
@@ -231,16 +231,24 @@ pub proof fn a_head_start_is_not_learning(steps: [Step]) {
   head_starts_are_not_clear(score.other_luck.dice, score.points, steps, races.judged(steps))
 }
 
-// Returns the middle time, or the midpoint of the middle two, rounded down.
+// Returns the middle time, or the midpoint of the middle two, rounded toward 0.
 pub fn median(ms: [Int]) -> Int? {
+  claim (result is none) == ms.is_empty()
+  claim if result is some(middle) {
+    ms.count(it => it > middle) * 2 <= ms.size and ms.count(it => it < middle) * 2 <= ms.size
+  }
+
   if ms.is_empty() { return none }
   ordered = ms.sorted()
-  (ordered[(ms.size - 1) / 2] + ordered[ms.size / 2]) / 2
+  middle = (ordered[(ms.size - 1) / 2] + ordered[ms.size / 2]) / 2
+  proof the_middle_splits_them(ordered, middle)
+  middle
 }
 
 pub data Pace { ordinary_ms: Int, slip_ms: Int }
 
-// Returns the typical times of the calls in these races.
+// Returns the typical times of the calls in these races. The gap between them is taken race by
+// race, since fingers and rounds differ by more than a slip costs.
 pub fn pace(steps: [Step], raced: [Race]) -> Pace? {
   claim (result is none) == raced.is_empty()
 
@@ -251,9 +259,7 @@ pub fn pace(steps: [Step], raced: [Race]) -> Pace? {
         <= raced.size
   }
 
-  slips = raced.chunks_by(race => race.slip).map(heat => heat[0].slip)
-  Pace {
-    ordinary_ms: try median(raced.map(race => ms_at(steps, race.rival))),
-    slip_ms: try median(slips.map(slip => ms_at(steps, slip))),
-  }
+  ordinary_ms = try median(raced.map(race => ms_at(steps, race.rival)))
+  gap = try median(raced.map(race => ms_lost(steps, race)))
+  Pace { ordinary_ms, slip_ms: ordinary_ms + gap }
 }

@@ -21,10 +21,10 @@ test "a slip is scored against its rivals, and could as well finish in any posit
   expect pace(steps, races.judged(steps)) == Pace { ordinary_ms: 550, slip_ms: 500 }
 }
 
-test "a slip counts once toward the typical time, however many rivals it has" {
+test "each race counts once toward both typical times" {
   steps = [100, 200, 900, 10, 20, 30, 40, 50].map(ms => step(:ordinary, 0, ms))
   raced = [(0, 3), (1, 4), (2, 5), (2, 6), (2, 7)].map(((slip, rival)) => Race { slip, rival })
-  expect pace(steps, raced) == Pace { ordinary_ms: 30, slip_ms: 200 }
+  expect pace(steps, raced) == Pace { ordinary_ms: 30, slip_ms: 30 + 850 }
 }
 
 test "the time lost at a slip is told exactly, whatever the fingers and the rounds add" (

@@ -55,6 +55,9 @@ pub fn Findings.new(dance: Dance, belief: Belief) -> Findings {
     named: belief.named.get(place),
   })
 
+  prove rules.count(rule => rule.is_named())
+    == places.count(place => belief.named.get(place) == some(secret.rule_at(place).next))
+
   Findings {
     pattern: secret,
     steps: dance.steps,
