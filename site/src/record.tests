@@ -1,5 +1,5 @@
 import test_tabs { css, wait }
-import ./player { after_evening, other_than, start }
+import ./player { after_evening, at_first_hiccup, other_than, start }
 
 with test_tabs
 
@@ -112,4 +112,29 @@ test "a slip's time runs from its call to the right key, and a paused one has no
   player.tab.click(css("summary"))
   times = player.tab.texts(css(".record td:last-child"))
   expect times[8..] == ["401 ms", "402 ms", "Paused", "404 ms"]
+}
+
+test "a slip is on the record even if the player leaves without answering it" {
+  var player = start()
+  player.dance_round()
+  player.go("Start round 2")
+  while player.is_hiccup() or player.lit() == player.expected() {
+    if player.is_hiccup() { player.guess(player.expected()) } else { player.answer() }
+  }
+
+  called = player.lit() else panic("no move is lit")
+  player.leave_early()
+  player.tell("They seemed random")
+  player.tab.click(css("summary"))
+  expect player.tab.texts(css("summary")) == ["He slipped 9 times. See every slip."]
+  expect player.tab.texts(css(".record td")).last_items(6)
+    == ["No. {player.heard.size + 1}", "2", player.expected(), called, "Nothing", "Paused"]
+}
+
+test "a wrong guess is on the record even if the player leaves right after it" {
+  player = at_first_hiccup()
+  player.press(other_than(player.expected()))
+  player.leave_early()
+  player.tell("They seemed random")
+  expect player.tab.texts(css(".guesses h2")) == ["0 of 1 hiccups guessed right"]
 }
