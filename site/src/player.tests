@@ -1,5 +1,6 @@
 // A stand-in for a person, for the page's tests. It knows only what it has seen on the screen.
 import test_tabs { BrowserTab, css, open_tab, wait }
+import ./program { Kind }
 
 pub const moves: List<Text> = ["Circle", "Swing", "Star", "Do-si-do"]
 
@@ -58,6 +59,10 @@ pub fn Player.usual_after(self, first: Str, second: Str) -> Text {
 pub fn Player.expected(self) -> Text {
   if @heard.size < 2 { return "" }
   @usual_after(@heard[@heard.size - 2], @heard[@heard.size - 1])
+}
+
+pub fn Player.kind_of_call(self) -> Kind {
+  if @is_hiccup() { :hiccup } else if @lit() == @expected() { :ordinary } else { :slip }
 }
 
 pub fn Player.answer(edit self, ms: Int = 400) {

@@ -1,5 +1,6 @@
 import test_tabs { css, wait }
 import ./player { after_evening, at_first_hiccup, other_than, start }
+import ./program { Kind }
 
 with test_tabs
 
@@ -137,4 +138,43 @@ test "a wrong guess is on the record even if the player leaves right after it" {
   player.leave_early()
   player.tell("They seemed random")
   expect player.tab.texts(css(".guesses h2")) == ["0 of 1 hiccups guessed right"]
+}
+
+type Exit = at_once | after_a_wrong_key | after_the_right_key | after_a_pause
+
+test "whenever the player leaves, the record has just the calls and guesses that were made" {
+  set_time_limit(240s)
+  kind = each(Kind.all)
+  exit = each(Exit.all)
+  var player = start()
+  tab = player.tab
+  player.dance_round()
+  player.go("Start round 2")
+  while player.kind_of_call() != kind {
+    if player.is_hiccup() { player.guess(player.expected()) } else { player.answer() }
+  }
+
+  call = player.lit() else player.expected()
+  match exit {
+    :at_once => {}
+    :after_a_wrong_key => player.press(other_than(call))
+    :after_the_right_key => player.press(call)
+    :after_a_pause => {
+      tab.press("escape")
+      tab.click("Keep dancing")
+    }
+  }
+
+  player.leave_early()
+  player.tell("They seemed random")
+  expect tab.count(css(".patch")) == player.heard.size + 1
+  expect tab.count(css("figure:last-child .patch:last-child.{kind.name}")) == 1
+  guesses = "✓".repeat(player.guesses.size) + match (kind, exit) {
+    (:hiccup, :after_a_wrong_key) => "×"
+    (:hiccup, :after_the_right_key) => "✓"
+    else => ""
+  }
+
+  expect tab.texts(css(".guesses .tally span")).join("") == guesses
+  expect tab.count(css(".beliefs .tally span")) == guesses.char_count()
 }
