@@ -2,9 +2,12 @@
 import ./calls { Call }
 import ./program { Cue, Program }
 
-// `first_key` is the guess, if the cue was a hiccup. `ms` runs from the call to the right key, so
-// a stumble costs time. It's none if a pause got in the way.
-pub data Step { cue: Cue, first_key: Call, ms: Int? }
+// `first_key` is the guess, if the cue was a hiccup. It's none if the player left without pressing
+// one. `ms` runs from the call to the right key, so a stumble costs time. It's none if a pause got
+// in the way.
+pub data Step { cue: Cue, first_key: Call?, ms: Int? }
+
+pub fn Step.is_guess(self) -> Bool { @cue.kind == :hiccup and @first_key is not none }
 
 pub fn Step.is_right(self) -> Bool { @first_key == @cue.call }
 
@@ -13,6 +16,7 @@ pub type Dance {
   pub readonly steps: List<Step> = [],
   // The first key that was pressed for the current cue, if that one was wrong.
   pub readonly stumble: Call? = none,
+  was_called: Bool = false,
   was_paused: Bool = false,
 }
   // The record holds the program's cues in order, so no slip is left out of it or made up.
@@ -21,7 +25,7 @@ pub type Dance {
 
 pub fn Dance.new(take program: Program) -> Dance {
   claim result.program == program and result.steps.is_empty()
-  claim result.stumble is none and not result.was_paused
+  claim result.stumble is none and not result.was_called and not result.was_paused
 
   Dance { program }
 }
@@ -45,6 +49,13 @@ pub fn Dance.audible_call(self) -> Call? {
   cue.call
 }
 
+// Notes that the caller has made the current call.
+pub fn Dance.call(edit self) {
+  claim identical(self, Dance { ..old self, was_called: true })
+
+  @was_called = true
+}
+
 // Answers the current cue, `ms` after it was called. Only the right key moves the dance on.
 pub fn Dance.press(edit self, key: Call, ms: Int) -> Bool {
   claim result == ((old @cue()) is some(cue) and cue.call == key)
@@ -64,6 +75,7 @@ pub fn Dance.press(edit self, key: Call, ms: Int) -> Bool {
 
   // A pause lasts through any wrong keys, and doesn't reach the next call.
   claim @was_paused == (old @was_paused and not result)
+  claim @was_called == (old @was_called and not result)
 
   cue = @cue() else return false
   first_key = @stumble else key
@@ -72,10 +84,30 @@ pub fn Dance.press(edit self, key: Call, ms: Int) -> Bool {
     return false
   }
 
-  @steps.push(Step { cue, first_key, ms: if @was_paused { none } else { ms } })
-  @stumble = none
-  @was_paused = false
+  @record(Step { cue, first_key, ms: if @was_paused { none } else { ms } })
   true
+}
+
+// Ends the evening. A call that was made goes on the record, even if it wasn't answered.
+pub fn Dance.leave(edit self) {
+  claim @steps.size == old @steps.size + Int(old @was_called and (old @cue()) is not none)
+  claim every i in 0..old @steps.size { @steps[i] == (old @steps)[i] }
+  claim every step in @steps[old @steps.size..] {
+    step.first_key == old @stumble and step.ms is none
+  }
+
+  claim @program == old @program
+
+  if @was_called and @cue() is some(cue) { @record(Step { cue, first_key: @stumble, ms: none }) }
+}
+
+fn Dance.record(edit self, step: Step) {
+  proved require @cue() == step.cue
+
+  @steps.push(step)
+  @stumble = none
+  @was_called = false
+  @was_paused = false
 }
 
 pub fn Dance.pause(edit self) {

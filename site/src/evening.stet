@@ -44,6 +44,7 @@ action call_after(delay: Duration) {
   await sleep(delay)
   :dancing(round) = @scene else return
   if @dance.cue()?.round != round { return rest(round) }
+  @dance.call()
   @line = if @dance.audible_call() is some(call) { :call(call) } else { :hiccup }
   if @line == :hiccup { band.hiccup() }
   @called_at = Clock.monotonic()
@@ -106,7 +107,10 @@ pub fn pause() {
   @line = :chatter("Catch your breath. We'll wait.")
 }
 
-pub fn leave_the_floor() { @scene = :asking }
+pub fn leave_the_floor() {
+  @dance.leave()
+  @scene = :asking
+}
 
 pub fn conclude(belief: Belief) { @scene = :ending(Findings(@dance, belief)) }
 

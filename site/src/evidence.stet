@@ -94,7 +94,8 @@ pub proof fn it_takes_fifteen(dice: [Die], points: Int) {
 // The guesses have to beat both kinds of luck, so they're set beside the one with the higher bar.
 pub fn guesses(secret: Pattern, steps: [Step]) -> Score {
   claim result.points == right_guesses(steps)
-  claim result.out_of == steps.count(step => step.cue.kind == :hiccup)
+  claim result.out_of
+    == steps.count(step => step.cue.kind == :hiccup and step.first_key is not none)
   claim are_blind_guesses(result.luck.dice) or result.luck.dice == habit_dice(secret, steps)
   claim every points: Int {
     is_long_shot(result.luck.dice, points)
@@ -105,7 +106,7 @@ pub fn guesses(secret: Pattern, steps: [Step]) -> Score {
 
   var points = 0, out_of = 0
   for step in steps {
-    if step.cue.kind != :hiccup { continue }
+    if not step.is_guess() { continue }
     out_of += 1
     if step.is_right() { points += 1 }
   }

@@ -51,7 +51,7 @@ pub fn Findings.new(dance: Dance, belief: Belief) -> Findings {
   rules = places.map(place => RuleFinding {
     place,
     rule: secret.rule_at(place),
-    hiccups: dance.steps.filter(step => step.cue.kind == :hiccup and step.cue.origin() == place),
+    hiccups: dance.steps.filter(step => step.is_guess() and step.cue.origin() == place),
     named: belief.named.get(place),
   })
 

@@ -17,7 +17,7 @@ pub view Record(findings: Findings) {
     <p class="eyebrow">"The record"</p>
     <h2>"Your evening, as a quilt"</h2>
     <p>
-      "Here is every call that you danced, with a row for each trip round the ring. Read it like a "
+      "Here is every call that he made, with a row for each trip round the ring. Read it like a "
       "book. A question mark is a hiccup. A dark patch is a slip, where he jumped to another stripe."
     </p>
     <div class="quilts">
@@ -79,7 +79,7 @@ view Patch(cue: Cue, row: Int) {
 }
 
 // `number` counts the evening's calls from 1.
-data Slip { number: Int, round: Int, due: Call, called: Call, first_key: Call, ms: Int? }
+data Slip { number: Int, round: Int, due: Call, called: Call, first_key: Call?, ms: Int? }
 Slip is fields.Fields
 
 fn slips_in(secret: Pattern, steps: [Step]) -> List<Slip> {
@@ -126,7 +126,7 @@ view Slips(secret: Pattern, steps: List<Step>) {
           "number" => "No. {slip.number}"
           "due" => <Chip call={slip.due}/>
           "called" => <Chip call={slip.called}/>
-          "first_key" => <Chip call={slip.first_key}/>
+          "first_key" => if slip.first_key is some(key) { <Chip call={key}/> } else { "Nothing" }
           "ms" => if slip.ms is some(ms) { "{ms} ms" } else { "Paused" }
           else => "{@table.cell_text(slip, field)}"
         }

@@ -13,10 +13,10 @@ pub view Guesses(findings: Findings) {
   <section class="sheet light witness guesses">
     <Heading title="Your blind guesses" score={score}/>
     if score.out_of == 0 {
-      <p>"You left before his first hiccup."</p>
+      <p>"You left before guessing at a hiccup."</p>
     } else {
       <h2>"{score.points} of {score.out_of} hiccups guessed right"</h2>
-      <Tally hiccups={findings.steps.filter(step => step.cue.kind == :hiccup)}/>
+      <Tally hiccups={findings.steps.filter(step => step.is_guess())}/>
       <p>
         "He never gave a call twice running, which left one chance in three. "
         if findings.has_habit() {

@@ -82,7 +82,7 @@ test "with nothing danced, there's nothing to chart" {
   player = start()
   player.leave_early()
   player.tell("They seemed random")
-  expect player.tab.is_visible("You left before his first hiccup.")
+  expect player.tab.is_visible("You left before guessing at a hiccup.")
   expect player.tab.is_visible("You left before there were times to compare.")
   expect player.tab.texts(css(".stamp")) == ["Could be luck", "Could be luck"]
 }
