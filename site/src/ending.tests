@@ -53,3 +53,13 @@ test "leaving at the first call still gives an ending, and then a fresh start" {
   expect player.tab.texts(css(".place text")) != first_ring
   expect player.tab.texts(css(".beliefs q")) == ["I'm sure there was a pattern"]
 }
+
+test "someone who was sure of a pattern isn't told that they had a hunch" {
+  set_time_limit(120s)
+  player = after_evening(guesses_well: true)
+  player.tell("I'm sure there was a pattern", known: 5)
+  expect player.tab.texts(css("h1")) == ["Your feet knew. Your head was onto him."]
+  expect player.tab.texts(css(".summary")) == [
+    "You were sure of a pattern, and named 5 of his 8 rules. On the floor, you guessed 24 of his 24 hiccups.",
+  ]
+}
