@@ -82,6 +82,10 @@ pub fn Findings.verdict(self) -> Verdict {
   // Nobody who said that they noticed, or who named most rules, is told that they didn't notice.
   claim if result == :feet_alone { @impression == :nothing and @rules_named() < 6 }
 
+  // Nor is anyone told that they noticed more or less than they did.
+  claim if result == :feet_and_hunch { @impression == :hunch and @rules_named() < 6 }
+  claim if result == :feet_and_head { @rules_named() >= 6 }
+
   if not @guesses.is_clear() and not @times.is_clear() { return :unproven }
   if @rules_named() >= rules_to_know { return :feet_and_head }
   if @impression == :nothing { :feet_alone } else { :feet_and_hunch }
