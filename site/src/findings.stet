@@ -18,7 +18,7 @@ pub data Belief { impression: Impression, named: Map<Place, Call> = Map() }
 // Someone who guessed at all eight rules would name this many once in 50 tries.
 pub const rules_to_know = 6
 
-pub type Verdict = unproven | feet_alone | feet_and_hunch | feet_and_head
+pub type Verdict = unproven | feet_alone | feet_and_hunch | feet_and_certainty | feet_and_head
 
 pub data RuleFinding { key place: Place, rule: Rule, hiccups: List<Step>, named: Call? }
 
@@ -84,11 +84,16 @@ pub fn Findings.verdict(self) -> Verdict {
 
   // Nor is anyone told that they noticed more or less than they did.
   claim if result == :feet_and_hunch { @impression == :hunch and @rules_named() < 6 }
+  claim if result == :feet_and_certainty { @impression == :certain and @rules_named() < 6 }
   claim if result == :feet_and_head { @rules_named() >= 6 }
 
   if not @guesses.is_clear() and not @times.is_clear() { return :unproven }
   if @rules_named() >= rules_to_know { return :feet_and_head }
-  if @impression == :nothing { :feet_alone } else { :feet_and_hunch }
+  match @impression {
+    :nothing => :feet_alone
+    :hunch => :feet_and_hunch
+    :certain => :feet_and_certainty
+  }
 }
 
 // This follows the verdict all the way from the record of the evening.

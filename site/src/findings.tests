@@ -42,7 +42,7 @@ test "being quicker on slips isn't a sign of learning" {
 test "what the player noticed decides how the learning is told" {
   dance = danced(24, 400)
   expect Findings(dance, belief(:nothing, 5)).verdict() == :feet_alone
-  expect Findings(dance, belief(:certain, 5)).verdict() == :feet_and_hunch
+  expect Findings(dance, belief(:certain, 5)).verdict() == :feet_and_certainty
   expect Findings(dance, belief(:hunch, 0)).verdict() == :feet_and_hunch
   expect Findings(dance, belief(:nothing, 6)).verdict() == :feet_and_head
 }
