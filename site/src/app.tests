@@ -63,3 +63,10 @@ test "clicking about at random breaks nothing" {
   set_time_limit(120s)
   start().tab.run_random_steps(80)
 }
+
+test "a reload in the middle of a round asks first" {
+  var player = start()
+  player.answer()
+  player.tab.reload()
+  expect player.tab.browser_messages() == ["Leave site?"]
+}
