@@ -70,3 +70,19 @@ test "a reload in the middle of a round asks first" {
   player.tab.reload()
   expect player.tab.browser_messages() == ["Leave site?"]
 }
+
+type Stage = unanswered | paused | resting | asking | ended | started_over
+
+test "a reload asks first from the first answer until the ending, and at no other time" {
+  set_time_limit(120s)
+  stage = each(Stage.all)
+  var player = start()
+  if stage != :unanswered { player.answer() }
+  if stage == :paused { player.tab.click("Pause") }
+  if stage == :resting { player.dance_round() }
+  if stage is :asking | :ended | :started_over { player.leave_early() }
+  if stage is :ended | :started_over { player.tell("They seemed random") }
+  if stage == :started_over { player.tab.click("Dance again") }
+  player.tab.reload()
+  expect player.tab.browser_messages().has("Leave site?") == (stage is :paused | :resting | :asking)
+}
