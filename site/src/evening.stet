@@ -1,4 +1,5 @@
 // The state of the page, and what each key does to it.
+import router
 import ./band
 import ./caller { Line }
 import ./calls { Call }
@@ -126,6 +127,13 @@ task pause_when_away {
     await Window.wait_for(["blur", "visibilitychange"])
     pause()
   }
+}
+
+// Nothing is saved, so leaving the page loses the evening.
+task guard_the_evening {
+  run while not @dance.steps.is_empty() and @scene is not :ending(_)
+
+  await router.ask_before_leaving("Leave the dance before its ending?")
 }
 
 task animate {
