@@ -36,9 +36,10 @@ view SmallPrint() {
       <strong>"How we judge. "</strong>
       "A score beats luck only if luck would reach it on at most 1 night in {long_odds}. There are "
       "two scores, so luck passes for learning on at most 1 night in {long_odds / 2}. That allows "
-      "for practice, tiring and habits of guessing. But if you came with a habit that happens to be "
-      "his very pattern, we can't tell that from learning. Falling short doesn't show that you "
-      "learned nothing, since five minutes can hide a small effect."
+      "for practice, tiring and most habits. But if you came with a way of guessing, or a knack for "
+      "certain runs of keys, that happens to fit most of his rules, we can't tell that from "
+      "learning. Falling short doesn't show that you learned nothing, since five minutes can hide a "
+      "small effect."
     </p>
     <p>
       <strong>"Where it comes from. "</strong>

@@ -317,3 +317,42 @@ test "nor does any other gain on the overdue call, with steady hands or shaky on
 
   expect fooled <= 5
 }
+
+// These two measure the exception that the ending states.
+
+test "a habit that nearly fits two of the twenty rings passes on just those" {
+  // Each is a pair of keys, and the key that's guessed after it.
+  habit = "DFK DJF DKD FDK FJK FKJ JDK JFJ JKF KDF KFD KJF".split(' ').list()
+  var passed = Set<Pattern>()
+  for seed in 0..300 {
+    dance = evening(seed, 0, (heard, _) => {
+      pair = heard.last_items(2).map(call => Text(call.letter)).join("")
+      Call.all.first_where(call => habit.any(it => it == "{pair}{call.letter}"))
+        else panic("it has every pair")
+    })
+
+    if guessed(dance).is_clear() { passed.add(dance.program.pattern) }
+  }
+
+  expect passed.size == 2
+}
+
+test "quirks of up to 100 ms on each run of three keys pass at most 1 time in 200" {
+  set_time_limit(120s)
+  var fooled = 0
+  for seed in 0..2000 {
+    var rng = random.stream(seed, 2)
+    quirks = List.filled_by(64, _ => rng.below(101))
+    var steps = evening(seed, 0, (_, right) => right).steps.list()
+    for at in 2..steps.size {
+      run = Int(steps[at - 2].cue.call) * 16
+        + Int(steps[at - 1].cue.call) * 4
+        + Int(steps[at].cue.call)
+      steps[at].ms = steps[at].ms.map(ms => ms + quirks[run])
+    }
+
+    if times(steps).is_clear() { fooled += 1 }
+  }
+
+  expect fooled <= 10
+}

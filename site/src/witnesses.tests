@@ -116,7 +116,7 @@ test "five lucky habits make fifteen right guesses, which don't beat luck" {
 
   // Of the 6,561 habits, 577 match five rules or more.
   expect tab.has_text(css(".guesses"), "higher. Luck alone gets 15 or more on about 1 night in 11.")
-  expect tab.has_text(css("aside"), "happens to be his very pattern, we can't tell")
+  expect tab.has_text(css("aside"), "happens to fit most of his rules, we can't tell")
 }
 
 test "someone who just gets quicker through each round loses half of the races" {
