@@ -6,9 +6,17 @@ A five-minute square dance for four fingers. Jeb calls a move, you press its key
     stet test           # checks the code and runs its tests
     stet release        # writes the site to site/dist
 
-Press D, F, J and K, or ← ↓ ↑ →, or tap the pads. When Jeb hiccups, guess. Escape pauses, and so does leaving the window. From a pause you can leave early and skip to the ending. Nothing is saved or sent, so a reload starts a new evening.
+Press D, F, J and K, or ← ↓ ↑ →, or tap the pads. When Jeb hiccups, guess. Escape pauses, and so does leaving the window. From a pause you can leave early and skip to the ending. Nothing is saved or sent, so a reload starts a new evening. The browser asks first, from your first answer until the ending.
 
 It's written in Stet, whose pages are experimental. It needs Node 22.15 or later to serve, and has only been tried in Chromium.
+
+## Questions for the owner
+
+1. **Is the bar for times too high?** The spec forbids a false claim of learning and sets no rate of finding it, so the bar allows for any gain on an overdue call. It finds 60% of made-up players who lose 60 ms at a slip. Without that allowance it would find 90%, and would pass up to 4% of those who only expect the overdue call.
+2. **Are 20 rings enough?** Someone who comes with a fixed habit of guessing passes whenever it fits seven of Jeb's eight rules. About 5% of such habits fit some ring, and pass on 1 night in 20, or at worst on 2. Lowering that takes more rings, and so longer ones or another shape.
+3. **Should the times allow for a knack for runs of three keys?** Races match only the last two. Random quirks of up to 100 ms stay within the 1 in 200, but about 1% pass with quirks of up to 150 ms, or with 100 ms and a 60 ms gain on the overdue call. Asking for slow slips on all eight rules would curb that, and would find only about a quarter of the 60 ms learners.
+
+The ending states the last two as exceptions to its 1 night in 100.
 
 ## How it works
 
@@ -17,7 +25,7 @@ Jeb goes round a secret ring of eight calls, one of 20 such rings. Each call is 
 The ending asks what you noticed, shows the ring, and looks for two signs that you learned it.
 
 - **Guesses.** A call never comes twice running, so luck gets one hiccup in three. It takes 15 of the 24 to beat that, even if you leave early. But each rule is asked three times, so one lucky habit can score three. Your score also has to beat what your own guesses would get if each rule's answer were drawn at random. That raises the bar to 19 for someone who always answers a rule the same way.
-- **Times.** Slips after the first round are raced against the ordinary calls of their round that took the same key after the same key. Slips tend to come early, so races are left out until the slip comes first in exactly half of each round's. The score is the number of races in which you were over 5 ms slower on the slip. Times run until the right key, and leave out paused calls and the two after a slip, a hiccup or a rest.
+- **Times.** Slips after the first round are raced against the ordinary calls of their round that took the same key after the same key. Slips tend to come early, so races are left out until the slip comes first in exactly half of each round's. The score is the number of races in which you were over 5 ms slower on the slip. Times run until the right key, and leave out paused calls and the two after a slip, a hiccup or a rest. People expect the *overdue* call, which has gone longest unheard, and four of the rules give it against two of the slips. So your score also has to beat a luck that gives a race to the overdue call whenever just one of its two is.
 
 What you say that you noticed changes how learning is described, and never whether it's claimed.
 
@@ -27,9 +35,9 @@ The proofs are about the calls, the record and the verdict. They stop at the scr
 
 **Every ordinary call follows the hidden rules, and every exception is recorded.**
 - Proved: from the third call on, a call breaks the rules exactly when it's marked as a slip. The rules never disagree, and no call comes twice running.
-- Proved: the record of your evening holds the calls that you've answered, in order and with their marks. Only the right key moves the dance on, your first key is the one that's recorded, and a hiccup's call is withheld until you've guessed.
+- Proved: the record of your evening holds the calls that you've answered, in order and with their marks, and the one that you left on if it had been made. Only the right key moves the dance on, your first key is the one that's recorded, and a hiccup's call is withheld until you've guessed.
 - Proved: a call's recorded time is the one that came with its right key. A paused call has none, and the pause changes nothing else.
-- Only tested: that the page measures those times rightly and tells the record of each pause, that the screen shows those calls, that a slip looks like any other call, and that the ending's ring, quilt and list of slips match what was on the screen.
+- Only tested: that the page measures those times rightly and tells the record of each call, pause and exit, that two ordinary calls come before each slip or hiccup, that the screen shows those calls, that a slip looks like any other call, and that the ending's ring, quilt and list of slips match what was on the screen.
 
 **No key is much more common than another.**
 - Proved: each call is on the ring exactly twice, and each round has the four calls exactly equally often, slips included. Whenever you leave, no call's count is more than six ahead of another's.
@@ -38,22 +46,26 @@ The proofs are about the calls, the record and the verdict. They stop at the scr
 **Learning is claimed only when the results clearly exceed guessing.**
 - Proved: the verdict is one of learning exactly when one of the two scores is a long shot. That means that at most 1 in 200 of the rolls of luck's dice reach it, by an exact count.
 - Proved: the score for guesses is the number of hiccups at which your first key was right. It counts just when it's a long shot both for 24 guesses at one in three, which takes 15, and for your own guesses against eight random answers. A habit of guessing by the last call alone matches at most four of the eight rules.
-- Proved: the races are as described above, none is run twice, and no more are left out than it takes to even them. The score for times is counted from the recorded times, and luck's dice give a slip the same chance of each position among its rivals.
-- Proved: times that only fall through each round, or only rise, never count as learning.
-- Proved: the verdict that you didn't notice is never given if you said that you did, or named six rules.
-- Only tested: which races are left out, by a function that's given no times. So are the ending's words, odds, typical times and charts.
+- Proved: the races are as described above, none is run twice, and no more are left out than it takes to even them. The score for times is counted from the recorded times, and luck's dice give a slip the same chance of each position among its rivals. It counts just when it's a long shot both for those dice and for the ones that favor the overdue call.
+- Proved: times that only fall through each round, or only rise, never count as learning. Nor do times that lose a race only where the ordinary call alone was overdue. Which calls are overdue is only tested.
+- Proved: the time that a slip is said to cost is a middling one. At most half of the races had a larger gap, and at most half a smaller one.
+- Proved: a verdict of learning says that you caught him just if you named six rules. Otherwise it goes by what you said: that you noticed nothing, had a hunch or were sure.
+- Only tested: which races are left out, by a function that's given no times. So are the ending's words, odds, typical ordinary times and charts.
 - Only tested: that luck's dice are a fair picture of a person who learns nothing. These made-up players go through whole evenings:
 
 | Players | Told that they learned | The test allows |
 |-|-|-|
-| Uneven fingers, practice and blind guesses | 8 of 2,000 | at most 20 |
+| Uneven fingers, practice and blind guesses | 2 of 2,000 | at most 20 |
 | Seven noisy ways of speeding up or tiring within each round, by their times | 0 or 1 of 1,000 each | at most 5 |
+| Nine ways of being quicker or slower on the overdue call, by their times | 0 or 1 of 1,000 each | at most 5 |
+| Quirks of up to 100 ms on each run of three keys, by their times | 7 of 2,000 | at most 10 |
 | Every fixed habit of guessing by the last two calls, by their guesses | 17 of 6,561 | just those |
 | Such a habit, kept to a quarter, half or three quarters of the time, by their guesses | 0.1% to 0.4% | at most 0.5% |
-| Losing 60 ms at a slip | 895 of 1,000 | at least 850 |
+| Losing 60 ms at a slip | 596 of 1,000 | over 500 |
+| Losing 80 ms at a slip | 938 of 1,000 | at least 850 |
 | Knowing three answers in four | 98% | at least 85% |
 
-The ending's 1 night in 100 has one exception, which it states. The odds for habits are taken over all habits, and someone who comes with a habit that is one of the 20 rings will pass whenever Jeb picks it, which is 1 night in 20. Three likely habits that look back past the last call are tested, and don't pass.
+The odds are taken over all habits, and the questions above say who passes more often. Three likely habits that look back past the last call are tested, and don't pass.
 
 It hasn't been tried on real people, so how many of them show learning in five minutes isn't known. The tests run the sound's code, but nobody has listened to it. The compiler checks that the page never uses the browser's storage.
 
