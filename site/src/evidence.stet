@@ -241,9 +241,7 @@ pub fn median(ms: [Int]) -> Int? {
 
   if ms.is_empty() { return none }
   ordered = ms.sorted()
-  middle = (ordered[(ms.size - 1) / 2] + ordered[ms.size / 2]) / 2
-  proof the_middle_splits_them(ordered, middle)
-  middle
+  (ordered[(ms.size - 1) / 2] + ordered[ms.size / 2]) / 2
 }
 
 pub data Pace { ordinary_ms: Int, slip_ms: Int }

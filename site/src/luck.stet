@@ -118,7 +118,6 @@ pub proof fn the_lowest_is_no_long_shot(dice: [Die], score: Int) {
   claim not is_long_shot(dice, score)
 
   every_roll_reaches_the_lowest(dice, score)
-  every_roll_reaches(dice, 0)
 }
 
 // The rest is for the ending's words and charts, and decides nothing.

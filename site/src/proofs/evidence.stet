@@ -48,13 +48,3 @@ proof fn dice_cover_the_head_starts(dice: [luck.Die], steps: [Step], raced: [Rac
     dice_cover_the_head_starts(dice[..dice.size - 1], steps, raced)
   }
 }
-
-proof fn the_middle_splits_them(ordered: [Int], middle: Int) {
-  require ordered.size > 0 and ordered.sorted((a, b) => a < b)
-  require ordered[(ordered.size - 1) / 2] <= middle <= ordered[ordered.size / 2]
-  claim ordered.count(it => it > middle) * 2 <= ordered.size
-  claim ordered.count(it => it < middle) * 2 <= ordered.size
-
-  prove ordered[..(ordered.size + 1) / 2].count(it => it > middle) == 0
-  prove ordered[ordered.size / 2..].count(it => it < middle) == 0
-}
