@@ -10,11 +10,13 @@ Press D, F, J and K, or ← ↓ ↑ →, or tap the pads. When Jeb hiccups, gues
 
 It's written in Stet, whose pages are experimental. It needs Node 22.15 or later to serve, and has only been tried in Chromium.
 
-## Questions for the owner
+## Limits
 
-1. **Is the bar for times too high?** The spec forbids a false claim of learning and sets no rate of finding it, so the bar allows for any gain on an overdue call. It finds 60% of made-up players who lose 60 ms at a slip. Without that allowance it would find 90%, and would pass up to 4% of those who only expect the overdue call.
-2. **Are 20 rings enough?** Someone who comes with a fixed habit of guessing passes whenever it fits seven of Jeb's eight rules. About 5% of such habits fit some ring, and pass on 1 night in 20, or at worst on 2. Lowering that takes more rings, and so longer ones or another shape.
-3. **Should the times allow for a knack for runs of three keys?** Races match only the last two. Random quirks of up to 100 ms stay within the 1 in 200, but about 1% pass with quirks of up to 150 ms, or with 100 ms and a 60 ms gain on the overdue call. Asking for slow slips on all eight rules would curb that, and would find only about a quarter of the 60 ms learners.
+The owner has settled these three.
+
+1. **The times allow for any gain on an overdue call,** since a false claim is worse than a miss. So they miss many who lose only a little time at a slip. Without the allowance, up to 4% of those who only expect the overdue call would pass.
+2. **There are 20 rings.** Someone who comes with a fixed habit of guessing passes whenever it fits seven of Jeb's eight rules. About 5% of such habits fit some ring, and pass on 1 night in 20, or at worst on 2.
+3. **There's no allowance for a knack for runs of three keys.** Races match only the last two, so fingers that happen to suit Jeb's rules can pass for learning.
 
 The ending states the last two as exceptions to its 1 night in 100.
 
@@ -27,7 +29,20 @@ The ending asks what you noticed, shows the ring, and looks for two signs that y
 - **Guesses.** A call never comes twice running, so luck gets one hiccup in three. It takes 15 of the 24 to beat that, even if you leave early. But each rule is asked three times, so one lucky habit can score three. Your score also has to beat what your own guesses would get if each rule's answer were drawn at random. That raises the bar to 19 for someone who always answers a rule the same way.
 - **Times.** Slips after the first round are raced against the ordinary calls of their round that took the same key after the same key. Slips tend to come early, so races are left out until the slip comes first in exactly half of each round's. The score is the number of races in which you were over 5 ms slower on the slip. Times run until the right key, and leave out paused calls and the two after a slip, a hiccup or a rest. People expect the *overdue* call, which has gone longest unheard, and four of the rules give it against two of the slips. So your score also has to beat a luck that gives a race to the overdue call whenever just one of its two is.
 
-What you say that you noticed changes how learning is described, and never whether it's claimed.
+What you say that you noticed changes how learning is described, and never whether it's claimed. If you name six rules or more and beat luck on neither score, the ending says how many you named, and that your guesses and times could still be luck.
+
+### The encore
+
+If you finish round 4 and neither score beats luck, Jeb offers three more rounds. He offers them once, before any question, and hints at no pattern, score or test. Rounds 5 to 7 are like round 4, and go on round the same ring from where he stopped.
+
+A second try mustn't make luck's job easier, so each score's 1 night in 200 is shared between the two.
+
+| Try | Rounds judged | A score beats luck at | The usual bar for guesses |
+|-|-|-|-|
+| Without an encore | 2 to 4 | 1 night in 250 | 15 of 24 |
+| Once the encore is taken | 2 to 7 together | 1 night in 1,000 | 27 of 48 |
+
+The encore counts as taken from the click, so its bar holds even if you leave before its first call. Both tries make all the allowances above. After an encore, the ending takes in every round that you danced, and each score's card also says what it stood at after four. "Dance again" starts an ordinary evening of four rounds.
 
 ## The rules, and how each is kept
 
