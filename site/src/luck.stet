@@ -1,4 +1,5 @@
 // What luck alone would score. Rolls are counted in whole numbers, so nothing is lost to rounding.
+import big { Integer }
 
 part proofs/luck
 
@@ -31,33 +32,40 @@ pub spec fn is_long_shot(dice: [Die], score: Int) -> Bool {
   rolls_reaching(dice, score) * 200 <= rolls_reaching(dice, 0)
 }
 
-// `counts[n]` is the number of rolls that score at least n, up to the highest score.
-pub type Luck { pub readonly dice: List<Die>, counts: List<i128> }
+// `counts[n]` is the number of rolls that score at least n, up to the highest score. A long
+// evening has more rolls than an i128 holds.
+pub type Luck { pub readonly dice: List<Die>, counts: List<Integer> }
   claim are_counts_of(@dice, @counts)
 
-spec fn are_counts_of(dice: [Die], counts: [i128]) -> Bool {
+spec fn are_counts_of(dice: [Die], counts: [Integer]) -> Bool {
   counts.size > 0
-    and (every score in 0..counts.size { counts[score] == rolls_reaching(dice, score) })
+    and (every score in 0..counts.size { counts[score].value() == rolls_reaching(dice, score) })
     and rolls_reaching(dice, counts.size) == 0
 }
 
-fn count_at(counts: [i128], score: Int) -> i128 { counts.get(max(score, 0)) else 0 }
+fn count_at(counts: [Integer], score: Int) -> Integer {
+  counts.get(max(score, 0)) else Integer.from_int(0)
+}
 
 pub fn Luck.of_dice(dice: [Die]) -> Luck {
   claim result.dice == dice
 
-  var counts: List<i128> = [1]
+  var counts: List<Integer> = [Integer.from_int(1)]
   for at, die in dice {
     invariant are_counts_of(dice[..at], counts)
 
-    var next = List<i128>()
+    // Most calls have no races, and their dice change nothing.
+    if die == [0] { continue }
+    var next = List<Integer>()
     top = die.max() else 0
     for score in 0..counts.size + top {
       invariant next.size == score
-      invariant every done in 0..score { next[done] == rolls_reaching(dice[..at + 1], done) }
+      invariant every done in 0..score {
+        next[done].value() == rolls_reaching(dice[..at + 1], done)
+      }
 
-      var count: i128 = 0
-      for face in die { count += count_at(counts, score - face) }
+      var count = Integer.from_int(0)
+      for face in die { count = count.add(count_at(counts, score - face)) }
       proof one_more_die(dice[..at + 1], counts, score)
       next.push(count)
     }
@@ -73,7 +81,7 @@ pub fn Luck.is_beaten_by(self, score: Int) -> Bool {
   claim result == is_long_shot(@dice, score)
 
   proof counts_cover_every_score(@dice, @counts, score)
-  count_at(@counts, score) * long_odds <= @counts[0]
+  count_at(@counts, score).mul_int(long_odds).compare(@counts[0]) <= 0
 }
 
 // Returns the lowest score that's clear of luck. If none is, that's one more than the highest.
@@ -122,16 +130,15 @@ pub proof fn the_lowest_is_no_long_shot(dice: [Die], score: Int) {
 
 // The rest is for the ending's words and charts, and decides nothing.
 
-pub fn Luck.chance_of_at_least(self, score: Int) -> F64 {
-  F64(count_at(@counts, score)) / F64(@counts[0])
+fn Luck.share_of(self, rolls: Integer) -> F64 {
+  rolls.divide_to_float(@counts[0]) else panic("there's always a roll")
 }
+
+pub fn Luck.chance_of_at_least(self, score: Int) -> F64 { @share_of(count_at(@counts, score)) }
 
 // Returns the chance of each exact score, from 0 to the highest.
 pub fn Luck.chances(self) -> List<F64> {
-  List.filled_by(
-    @counts.size,
-    score => F64(@counts[score] - count_at(@counts, score + 1)) / F64(@counts[0]),
-  )
+  List.filled_by(@counts.size, score => @share_of(@counts[score].sub(count_at(@counts, score + 1))))
 }
 
 pub fn Luck.average(self) -> F64 {

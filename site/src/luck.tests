@@ -46,3 +46,11 @@ test "the rolls of the longest evening can be counted" {
   expect luck.average().is_near(300.0, 1e-9)
   expect not luck.is_beaten_by(0) and luck.is_beaten_by(600)
 }
+
+test "and so can those of twice as many slips, to the last roll" {
+  luck = Luck.of_dice(List.filled(48, die_up_to(25)))
+  expect luck.average().is_near(600.0, 1e-9)
+  expect not luck.is_beaten_by(600) and luck.is_beaten_by(1200)
+  expect luck.counts[0] == Integer.from_int(26).pow(48)
+    and luck.counts[1199] == Integer.from_int(49)
+}

@@ -30,11 +30,11 @@ proof fn every_roll_reaches(dice: [Die], score: Int) {
   }
 }
 
-spec fn counted(counts: [i128], score: Int) -> Int {
-  if score >= counts.size { 0 } else { counts[max(score, 0)] }
+spec fn counted(counts: [Integer], score: Int) -> Int {
+  if score >= counts.size { 0 } else { counts[max(score, 0)].value() }
 }
 
-proof fn counts_cover_every_score(dice: [Die], counts: [i128], score: Int) {
+proof fn counts_cover_every_score(dice: [Die], counts: [Integer], score: Int) {
   require are_counts_of(dice, counts)
   claim counted(counts, score) == rolls_reaching(dice, score)
 
@@ -42,7 +42,7 @@ proof fn counts_cover_every_score(dice: [Die], counts: [i128], score: Int) {
   fewer_reach_more(dice, counts.size, score)
 }
 
-proof fn one_more_die(dice: [Die], counts: [i128], score: Int) {
+proof fn one_more_die(dice: [Die], counts: [Integer], score: Int) {
   require dice.size > 0 and are_counts_of(dice[..dice.size - 1], counts)
   claim rolls_reaching(dice, score)
     == dice[dice.size - 1].sum(face => counted(counts, score - face))
