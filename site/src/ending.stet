@@ -1,8 +1,8 @@
 // The last screen, which gives the secret away and weighs the evidence.
+import ./attempts { Attempt, odds_for_an_evening }
 import ./beliefs { Beliefs }
 import ./caller { Caller }
 import ./findings { Findings }
-import ./luck { long_odds }
 import ./record { Record }
 import ./secret { Secret }
 import ./witnesses { Guesses, Times }
@@ -34,8 +34,8 @@ view SmallPrint() {
   <aside>
     <p>
       <strong>"How we judge. "</strong>
-      "A score beats luck only if luck would reach it on at most 1 night in {long_odds}. There are "
-      "two scores, so luck passes for learning on at most 1 night in {long_odds / 2}. That allows "
+      "A score beats luck only if luck would reach it on at most 1 night in {Attempt.first.long_odds}. There are "
+      "two scores, so luck passes for learning on at most 1 night in {odds_for_an_evening}. That allows "
       "for practice, tiring and most habits. But if you came with a way of guessing, or a knack for "
       "certain runs of keys, that happens to fit most of his rules, we can't tell that from "
       "learning. Falling short doesn't show that you learned nothing, since five minutes can hide a "

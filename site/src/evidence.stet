@@ -1,4 +1,5 @@
 // The two signs of learning: right guesses at hiccups, and lost time at slips.
+import ./attempts { Attempt }
 import ./calls { Call }
 import ./dance { Step }
 import ./luck { Die, Luck, die_up_to, is_long_shot, is_plain }
@@ -10,20 +11,20 @@ part proofs/evidence
 
 // Each score has to beat two kinds of luck: one that's blind, and one that leans as people do. The
 // ending charts `luck`.
-pub data Score { points: Int, out_of: Int, luck: Luck, other_luck: Luck }
+pub data Score { points: Int, out_of: Int, attempt: Attempt, luck: Luck, other_luck: Luck }
 
 pub spec fn Score.is_long_shot_for_both(self) -> Bool {
-  is_long_shot(@luck.dice, @points) and is_long_shot(@other_luck.dice, @points)
+  is_long_shot(@luck.dice, @points, @attempt) and is_long_shot(@other_luck.dice, @points, @attempt)
 }
 
 pub fn Score.is_clear(self) -> Bool {
-  @luck.is_beaten_by(@points) and @other_luck.is_beaten_by(@points)
+  @luck.is_beaten_by(@points, @attempt) and @other_luck.is_beaten_by(@points, @attempt)
 }
 
 pub fn Score.bar(self) -> Int {
   claim (@points >= result) == @is_long_shot_for_both()
 
-  max(@luck.bar(), @other_luck.bar())
+  max(@luck.bar(@attempt), @other_luck.bar(@attempt))
 }
 
 // Returns the chance of doing as well, by whichever luck is likelier to.
@@ -32,13 +33,16 @@ pub fn Score.chance(self) -> F64 {
 }
 
 // Anyone can tell that a call never comes twice running, so luck gets one guess in three. The bar
-// is always that of a whole evening, or someone could pass by leaving after a lucky start.
-const guessing_luck = Luck.of_dice(List.filled(hiccup_count, [0, 0, 1]))
+// is always that of a whole try, or someone could pass by leaving after a lucky start.
+const guessing_lucks =
+  Attempt.all.map(attempt => Luck.of_dice(List.filled(hiccup_count(attempt), [0, 0, 1])))
+
+fn guessing_luck(attempt: Attempt) -> read Luck { guessing_lucks[Int(attempt)] }
 
 // It takes this many right guesses to beat that luck.
-pub const usual_bar = guessing_luck.bar()
+pub fn usual_bar(attempt: Attempt) -> Int { guessing_luck(attempt).bar(attempt) }
 
-// The 24 hiccups are eight rules asked three times, so someone who always answers a rule the same
+// The hiccups ask the same eight rules in each round, so someone who always answers a rule the same
 // way needs to be lucky only eight times. Here their guesses stay as they were, and luck picks
 // which of its three possible calls each rule gives.
 pub fn habit_dice(secret: Pattern, steps: [Step]) -> List<Die> {
@@ -75,34 +79,43 @@ pub spec fn right_guesses(steps: [Step]) -> Int {
   steps.count(step => step.cue.kind == :hiccup and step.first_key == step.cue.call)
 }
 
-// Whether these are the dice of 24 guesses at one in three.
-pub spec fn are_blind_guesses(dice: [Die]) -> Bool {
-  dice.size == 24 and every die in dice { die == [0, 0, 1] }
+// Whether these are the dice of 24 guesses at one in three, or on the second try of 48.
+pub spec fn are_blind_guesses(dice: [Die], attempt: Attempt) -> Bool {
+  dice.size == (if attempt == :first { 24 } else { 48 }) and every die in dice { die == [0, 0, 1] }
 }
 
-pub proof fn it_takes_fifteen(dice: [Die], points: Int) {
-  require are_blind_guesses(dice)
-  claim is_long_shot(dice, points) == (points >= 15)
+pub spec fn guesses_needed(attempt: Attempt) -> Int {
+  if attempt == :first { 15 } else { 27 }
+}
 
-  prove identical(dice, guessing_luck.dice)
-  prove guessing_luck.is_beaten_by(15) and not guessing_luck.is_beaten_by(14)
+pub proof fn it_takes_the_usual_bar(dice: [Die], points: Int, attempt: Attempt) {
+  require are_blind_guesses(dice, attempt)
+  claim is_long_shot(dice, points, attempt) == (points >= guesses_needed(attempt))
 
-  luck.a_higher_score_is_no_likelier(dice, 15, points)
-  luck.a_higher_score_is_no_likelier(dice, points, 14)
+  prove identical(dice, guessing_luck(attempt).dice)
+  prove guessing_luck(:first).is_beaten_by(15, :first)
+    and not guessing_luck(:first).is_beaten_by(14, :first)
+  prove guessing_luck(:second).is_beaten_by(27, :second)
+    and not guessing_luck(:second).is_beaten_by(26, :second)
+
+  luck.a_higher_score_is_no_likelier(dice, guesses_needed(attempt), points, attempt)
+  luck.a_higher_score_is_no_likelier(dice, points, guesses_needed(attempt) - 1, attempt)
 }
 
 // The guesses have to beat both kinds of luck, so they're set beside the one with the higher bar.
-pub fn guesses(secret: Pattern, steps: [Step]) -> Score {
-  claim result.points == right_guesses(steps)
+pub fn guesses(secret: Pattern, steps: [Step], attempt: Attempt) -> Score {
+  claim result.points == right_guesses(steps) and result.attempt == attempt
   claim result.out_of
     == steps.count(step => step.cue.kind == :hiccup and step.first_key is not none)
-  claim are_blind_guesses(result.luck.dice) or result.luck.dice == habit_dice(secret, steps)
+  claim are_blind_guesses(result.luck.dice, attempt)
+    or result.luck.dice == habit_dice(secret, steps)
   claim every points: Int {
-    is_long_shot(result.luck.dice, points)
-      == (points >= 15 and is_long_shot(habit_dice(secret, steps), points))
+    is_long_shot(result.luck.dice, points, attempt)
+      == (points >= guesses_needed(attempt)
+        and is_long_shot(habit_dice(secret, steps), points, attempt))
   }
 
-  claim result.is_long_shot_for_both() == is_long_shot(result.luck.dice, result.points)
+  claim result.is_long_shot_for_both() == is_long_shot(result.luck.dice, result.points, attempt)
 
   var points = 0, out_of = 0
   for step in steps {
@@ -111,19 +124,22 @@ pub fn guesses(secret: Pattern, steps: [Step]) -> Score {
     if step.is_right() { points += 1 }
   }
 
-  prove every score: Int { is_long_shot(guessing_luck.dice, score) == (score >= 15) } by {
-    it_takes_fifteen(guessing_luck.dice, score)
+  blind_luck = guessing_luck(attempt)
+  prove every score: Int {
+    is_long_shot(blind_luck.dice, score, attempt) == (score >= guesses_needed(attempt))
+  } by {
+    it_takes_the_usual_bar(blind_luck.dice, score, attempt)
   }
 
   habit_luck = Luck.of_dice(habit_dice(secret, steps))
-  if habit_luck.bar() > usual_bar {
-    Score { points, out_of, luck: habit_luck, other_luck: guessing_luck }
+  if habit_luck.bar(attempt) > usual_bar(attempt) {
+    Score { points, out_of, attempt, luck: habit_luck, other_luck: blind_luck }
   } else {
-    Score { points, out_of, luck: guessing_luck, other_luck: habit_luck }
+    Score { points, out_of, attempt, luck: blind_luck, other_luck: habit_luck }
   }
 }
 
-// A habit such as "after Circle, try Swing" matches at most half of the rules, which is 12 guesses.
+// A habit such as "after Circle, try Swing" matches at most half of the rules.
 pub proof fn a_habit_matches_half_at_most(pattern: Pattern, habit: [Call; 4]) {
   claim places.count(at => habit[Int(pattern.rule_at(at).second)] == pattern.rule_at(at).next) <= 4
 }
@@ -175,8 +191,8 @@ fn ms_lost(steps: [Step], race: Race) -> Int { ms_at(steps, race.slip) - ms_at(s
 // To someone who has learned nothing, a slip is a call like any other. It's then as likely to
 // finish in one position among its rivals as in another, like the roll of a die. A call that has no
 // rivals gets a die that can only roll 0.
-pub fn times(steps: [Step]) -> Score {
-  claim is_score_of_races(result, steps, races.judged(steps))
+pub fn times(steps: [Step], attempt: Attempt) -> Score {
+  claim is_score_of_races(result, steps, races.judged(steps)) and result.attempt == attempt
   claim are_overdue_dice(result.other_luck.dice, steps, races.judged(steps))
 
   judged = races.judged(steps)
@@ -184,6 +200,7 @@ pub fn times(steps: [Step]) -> Score {
   Score {
     points: judged.count(race => ms_at(steps, race.slip) - ms_at(steps, race.rival) > dead_heat_ms),
     out_of: judged.size,
+    attempt,
     luck: Luck.of_dice(dice),
     other_luck: Luck.of_dice(List.filled_by(steps.size, at => overdue_die(steps, judged, at))),
   }
@@ -210,26 +227,32 @@ pub spec fn never_moves(steps: [Step], round: Int, direction: Int) -> Bool {
 }
 
 // Practice or tiring alone is never taken for learning, however fast or unevenly it sets in.
-pub proof fn drift_is_not_learning(steps: [Step]) {
+pub proof fn drift_is_not_learning(steps: [Step], attempt: Attempt) {
   require every round in 2..=4 { only_drifts(steps, round) }
-  claim not times(steps).is_clear()
+  claim not times(steps, attempt).is_clear()
 
   drift_loses_half_at_most(steps, 2, races.of_round(steps, 2))
   drift_loses_half_at_most(steps, 3, races.of_round(steps, 3))
   drift_loses_half_at_most(steps, 4, races.of_round(steps, 4))
-  half_is_not_clear(times(steps), steps, races.judged(steps))
+  half_is_not_clear(times(steps, attempt), steps, races.judged(steps))
 }
 
 // Nor is being quick on overdue calls, however much quicker, and whenever the player leaves.
-pub proof fn a_head_start_is_not_learning(steps: [Step]) {
+pub proof fn a_head_start_is_not_learning(steps: [Step], attempt: Attempt) {
   require every race in races.judged(steps) {
     if is_lost(steps, race) { race.favorite(steps) == :rival }
   }
 
-  claim not times(steps).is_clear()
+  claim not times(steps, attempt).is_clear()
 
-  score = times(steps)
-  head_starts_are_not_clear(score.other_luck.dice, score.points, steps, races.judged(steps))
+  score = times(steps, attempt)
+  head_starts_are_not_clear(
+    score.other_luck.dice,
+    score.points,
+    attempt,
+    steps,
+    races.judged(steps),
+  )
 }
 
 // Returns the middle time, or the midpoint of the middle two, rounded toward 0.

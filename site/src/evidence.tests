@@ -16,8 +16,8 @@ fn heat(before: [Int], after: [Int]) -> List<Step> {
 
 test "a slip is scored against its rivals, and could as well finish in any position" {
   steps = heat([400, 500], [700, 600])
-  expect times(steps).points == 1 and times(steps).out_of == 4
-  expect times(steps).luck.chances() == [0.2, 0.2, 0.2, 0.2, 0.2]
+  expect times(steps, :first).points == 1 and times(steps, :first).out_of == 4
+  expect times(steps, :first).luck.chances() == [0.2, 0.2, 0.2, 0.2, 0.2]
   expect pace(steps, races.judged(steps)) == Pace { ordinary_ms: 550, slip_ms: 500 }
 }
 
@@ -45,7 +45,7 @@ test "the time lost at a slip is told exactly, whatever the fingers and the roun
 }
 
 test "a race has to be lost by more than 5 ms" {
-  expect times(heat([494, 495], [500, 506])).points == 1
+  expect times(heat([494, 495], [500, 506]), :first).points == 1
 }
 
 test "the luck of someone who expects the overdue call gives each race to its favorite" {
@@ -67,13 +67,13 @@ test "the luck of someone who expects the overdue call gives each race to its fa
 test "a score gets the higher of its two bars, and the likelier of its two chances" {
   (low, high) = (Luck.of_dice([die_up_to(1)]), Luck.of_dice([die_up_to(3)]))
   (luck, other_luck) = each((low, high), (high, low))
-  score = Score { points: 2, out_of: 3, luck, other_luck }
+  score = Score { points: 2, out_of: 3, attempt: :first, luck, other_luck }
   expect not score.is_clear() and score.bar() == 4 and score.chance() == 0.5
 }
 
 test "no steps are no evidence" {
-  expect not guesses(Program(1).pattern, []).is_clear()
-    and not times([]).is_clear()
+  expect not guesses(Program(1).pattern, [], :first).is_clear()
+    and not times([], :first).is_clear()
     and pace([], []) is none
 }
 
@@ -81,8 +81,8 @@ test "fourteen right guesses aren't enough, even with no wrong ones" {
   program = Program(1)
   hiccups = program.cues.filter(cue => cue.kind == :hiccup)
   steps = hiccups.map(cue => Step { cue, first_key: cue.call, ms: 500 })
-  expect not guesses(program.pattern, steps[..14]).is_clear()
-  expect guesses(program.pattern, steps[..15]).is_clear()
+  expect not guesses(program.pattern, steps[..14], :first).is_clear()
+  expect guesses(program.pattern, steps[..15], :first).is_clear()
 }
 
 expect median([9, 1, 4]) == 4 and median([10, 1, 5, 2]) == 3 and median([]) is none
@@ -124,10 +124,10 @@ fn evening(seed: Int, slip_cost: Int, guess: fn([Call], Call) -> Call) -> Dance 
   dance
 }
 
-fn guessed(dance: Dance) -> Score { guesses(dance.program.pattern, dance.steps) }
+fn guessed(dance: Dance) -> Score { guesses(dance.program.pattern, dance.steps, :first) }
 
 fn shows_learning(dance: Dance) -> Bool {
-  guessed(dance).is_clear() or times(dance.steps).is_clear()
+  guessed(dance).is_clear() or times(dance.steps, :first).is_clear()
 }
 
 test "at most 1 in 100 players who learn nothing is told otherwise" {
@@ -159,7 +159,7 @@ test "and at least 85% of those who lose 80 ms" {
 }
 
 test "a player who is far slower at every slip has learned" (seed: Int) {
-  expect times(evening(seed, 6000, (heard, _) => heard[0]).steps).is_clear()
+  expect times(evening(seed, 6000, (heard, _) => heard[0]).steps, :first).is_clear()
 }
 
 test "a player who guesses every hiccup has learned" (seed: Int) {
@@ -202,7 +202,7 @@ test "of all 6,561 habits that go by the last two calls, just those that match s
   program = Program(1)
   var passed = 0
   for habit in 0..6561 {
-    score = guesses(program.pattern, hiccups_of(program, rule => habit / 3.pow(rule) % 3))
+    score = guesses(program.pattern, hiccups_of(program, rule => habit / 3.pow(rule) % 3), :first)
     expect score.is_clear() == (score.points >= 21)
     if score.is_clear() { passed += 1 }
   }
@@ -220,7 +220,7 @@ test "a habit that's kept to only some of the time passes at most 1 time in 200"
     habit = List.filled_by(8, _ => rng.below(3))
     steps =
       hiccups_of(program, rule => if rng.below(100) < percent { habit[rule] } else { rng.below(3) })
-    if guesses(program.pattern, steps).is_clear() { fooled += 1 }
+    if guesses(program.pattern, steps, :first).is_clear() { fooled += 1 }
   }
 
   expect fooled <= 20
@@ -281,7 +281,7 @@ test "a change of pace within each round passes for learning at most 1 time in 2
   drift = each(Drift.all)
   var fooled = 0
   for seed in 0..1000 {
-    if times(drifted(seed, drift)).is_clear() { fooled += 1 }
+    if times(drifted(seed, drift), :first).is_clear() { fooled += 1 }
   }
 
   expect fooled <= 5
@@ -302,7 +302,8 @@ fn expectant(seed: Int, gain: Int, noise: Int) -> List<Step> {
 
 test "being 80 ms quicker on the overdue call passes for learning at most 1 time in 200" {
   set_time_limit(120s)
-  fooled = List.filled_by(1000, seed => times(expectant(seed, 80, 150)).is_clear()).count(it => it)
+  fooled =
+    List.filled_by(1000, seed => times(expectant(seed, 80, 150), :first).is_clear()).count(it => it)
   expect fooled <= 5
 }
 
@@ -312,7 +313,7 @@ test "nor does any other gain on the overdue call, with steady hands or shaky on
   noise = each(30, 200)
   var fooled = 0
   for seed in 0..1000 {
-    if times(expectant(seed, gain, noise)).is_clear() { fooled += 1 }
+    if times(expectant(seed, gain, noise), :first).is_clear() { fooled += 1 }
   }
 
   expect fooled <= 5
@@ -351,7 +352,7 @@ test "quirks of up to 100 ms on each run of three keys pass at most 1 time in 20
       steps[at].ms = steps[at].ms.map(ms => ms + quirks[run])
     }
 
-    if times(steps).is_clear() { fooled += 1 }
+    if times(steps, :first).is_clear() { fooled += 1 }
   }
 
   expect fooled <= 10

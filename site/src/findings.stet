@@ -38,7 +38,7 @@ pub fn Findings.new(dance: Dance, belief: Belief) -> Findings {
   claim result.pattern == dance.program.pattern and result.steps == dance.steps
   claim result.guesses.points
     == dance.steps.count(step => step.cue.kind == :hiccup and step.first_key == step.cue.call)
-  claim evidence.are_blind_guesses(result.guesses.luck.dice)
+  claim evidence.are_blind_guesses(result.guesses.luck.dice, :first)
     or result.guesses.luck.dice == evidence.habit_dice(dance.program.pattern, dance.steps)
 
   // What the player said is kept as they said it.
@@ -61,8 +61,8 @@ pub fn Findings.new(dance: Dance, belief: Belief) -> Findings {
   Findings {
     pattern: secret,
     steps: dance.steps,
-    guesses: evidence.guesses(secret, dance.steps),
-    times: evidence.times(dance.steps),
+    guesses: evidence.guesses(secret, dance.steps, :first),
+    times: evidence.times(dance.steps, :first),
     pace: evidence.pace(dance.steps, races.judged(dance.steps)),
     impression: belief.impression,
     rules,
@@ -70,7 +70,7 @@ pub fn Findings.new(dance: Dance, belief: Belief) -> Findings {
 }
 
 // Whether the player guessed so much by habit that it takes more right guesses than usual.
-pub fn Findings.has_habit(self) -> Bool { @guesses.bar() > evidence.usual_bar }
+pub fn Findings.has_habit(self) -> Bool { @guesses.bar() > evidence.usual_bar(@guesses.attempt) }
 
 pub fn Findings.rules_named(self) -> Int { @rules.count(rule => rule.is_named()) }
 
@@ -109,7 +109,7 @@ pub proof fn learning_is_claimed_just_when_luck_is_beaten(dance: Dance, belief: 
       )
       and if findings.verdict() returns verdict {
         (verdict != :unproven)
-          == ((right >= 15 and is_long_shot(habit_dice, right))
+          == ((right >= 15 and is_long_shot(habit_dice, right, :first))
             or findings.times.is_long_shot_for_both())
       }
   }
@@ -121,5 +121,5 @@ pub proof fn nobody_is_flattered(dance: Dance, belief: Belief) {
   require every round in 2..=4 { evidence.only_drifts(dance.steps, round) }
   claim if Findings(dance, belief) returns findings { findings.verdict() == :unproven }
 
-  if Findings(dance, belief) returns _ { evidence.drift_is_not_learning(dance.steps) }
+  if Findings(dance, belief) returns _ { evidence.drift_is_not_learning(dance.steps, :first) }
 }

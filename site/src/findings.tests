@@ -77,11 +77,11 @@ test "any way of dancing gets an ending, whenever the player leaves" (
 
   findings = Findings(dance, said)
   expect (findings.pace is none) == (findings.times.out_of == 0)
-  expect findings.guesses.luck.bar() >= 15
+  expect findings.guesses.luck.bar(:first) >= 15
 
   // The odds that the ending prints agree with its verdict.
   chances = [findings.guesses, findings.times].map(it => it.chance())
-  expect (findings.verdict() != :unproven) == chances.any(chance => chance <= 0.005)
+  expect (findings.verdict() != :unproven) == chances.any(chance => chance <= 0.004)
 }
 
 test "an evening with every call paused has no races" {

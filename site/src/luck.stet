@@ -1,11 +1,8 @@
 // What luck alone would score. Rolls are counted in whole numbers, so nothing is lost to rounding.
 import big { Integer }
+import ./attempts { Attempt }
 
 part proofs/luck
-
-// A score is clear of luck if luck reaches it at most once in this many evenings. The page looks
-// at two scores, so luck passes one or the other at most once in 100.
-pub const long_odds = 200
 
 // A die is a list of its faces. A roll is one face of each die, and scores their total.
 pub type Die = List<Size> where it.size > 0
@@ -27,9 +24,12 @@ pub spec fn rolls_reaching(dice: [Die], score: Int) -> Int {
   last.sum(face => rolls_reaching(dice[..dice.size - 1], score - face))
 }
 
-// Whether at most 1 roll in 200 reaches the score.
-pub spec fn is_long_shot(dice: [Die], score: Int) -> Bool {
-  rolls_reaching(dice, score) * 200 <= rolls_reaching(dice, 0)
+// Whether at most 1 roll in 250 reaches the score, or on the second try 1 in 1,000.
+pub spec fn is_long_shot(dice: [Die], score: Int, attempt: Attempt) -> Bool {
+  match attempt {
+    :first => rolls_reaching(dice, score) * 250 <= rolls_reaching(dice, 0)
+    :second => rolls_reaching(dice, score) * 1000 <= rolls_reaching(dice, 0)
+  }
 }
 
 // `counts[n]` is the number of rolls that score at least n, up to the highest score. A long
@@ -77,39 +77,39 @@ pub fn Luck.of_dice(dice: [Die]) -> Luck {
   Luck { dice, counts }
 }
 
-pub fn Luck.is_beaten_by(self, score: Int) -> Bool {
-  claim result == is_long_shot(@dice, score)
+pub fn Luck.is_beaten_by(self, score: Int, attempt: Attempt) -> Bool {
+  claim result == is_long_shot(@dice, score, attempt)
 
   proof counts_cover_every_score(@dice, @counts, score)
-  count_at(@counts, score).mul_int(long_odds).compare(@counts[0]) <= 0
+  count_at(@counts, score).mul_int(attempt.long_odds).compare(@counts[0]) <= 0
 }
 
 // Returns the lowest score that's clear of luck. If none is, that's one more than the highest.
-pub fn Luck.bar(self) -> Int {
-  claim every score: Int { is_long_shot(@dice, score) == (score >= result) }
+pub fn Luck.bar(self, attempt: Attempt) -> Int {
+  claim every score: Int { is_long_shot(@dice, score, attempt) == (score >= result) }
 
   proof every_roll_reaches(@dice, -1)
   var score = 0
-  while not @is_beaten_by(score) { score += 1 }
+  while not @is_beaten_by(score, attempt) { score += 1 }
 
-  prove every other: Int { is_long_shot(@dice, other) == (other >= score) } by {
+  prove every other: Int { is_long_shot(@dice, other, attempt) == (other >= score) } by {
     fewer_reach_more(@dice, score, other)
   }
 
   score
 }
 
-pub proof fn a_higher_score_is_no_likelier(dice: [Die], low: Int, high: Int) {
-  claim if low <= high and is_long_shot(dice, low) { is_long_shot(dice, high) }
+pub proof fn a_higher_score_is_no_likelier(dice: [Die], low: Int, high: Int, attempt: Attempt) {
+  claim if low <= high and is_long_shot(dice, low, attempt) { is_long_shot(dice, high, attempt) }
 
   fewer_reach_more(dice, low, high)
 }
 
 // On plain dice, at least half of the rolls reach half of the highest score.
-pub proof fn half_is_no_long_shot(dice: [Die], score: Int) {
+pub proof fn half_is_no_long_shot(dice: [Die], score: Int, attempt: Attempt) {
   require every die in dice { is_plain(die) }
   require score * 2 <= dice.sum(die => die.size - 1)
-  claim not is_long_shot(dice, score)
+  claim not is_long_shot(dice, score, attempt)
 
   rolls_mirror(dice, score)
   fewer_reach_more(dice, score, dice.sum(die => die.size - 1) + 1 - score)
@@ -120,10 +120,10 @@ pub spec fn starts_lowest(die: Die) -> Bool {
   every face in die { face >= die[0] }
 }
 
-pub proof fn the_lowest_is_no_long_shot(dice: [Die], score: Int) {
+pub proof fn the_lowest_is_no_long_shot(dice: [Die], score: Int, attempt: Attempt) {
   require every die in dice { starts_lowest(die) }
   require score <= dice.sum(die => die[0])
-  claim not is_long_shot(dice, score)
+  claim not is_long_shot(dice, score, attempt)
 
   every_roll_reaches_the_lowest(dice, score)
 }

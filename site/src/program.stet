@@ -1,5 +1,6 @@
 // Everything that the caller will say in one evening, written out before the music starts.
 import random
+import ./attempts { Attempt }
 import ./calls { Call }
 import ./pattern { Pattern, Place, next_place, place_count, places, previous_place, twin }
 
@@ -11,7 +12,9 @@ pub const round_count = 4
 pub const first_judged_round = 2
 
 // Each judged round has one hiccup for each rule.
-pub const hiccup_count = (round_count - first_judged_round + 1) * place_count
+pub fn hiccup_count(attempt: Attempt) -> Size {
+  (attempt.last_round - first_judged_round + 1) * place_count
+}
 
 // The fewest ordinary calls that come before a slip or a hiccup.
 pub const calm_calls = 2

@@ -33,7 +33,7 @@ test "each rule has one slip a round, and one hiccup after the warm-up" (seed: I
     expect if i == 0 { hiccups.is_empty() } else { hiccups.sorted() == places }
   }
 
-  expect hiccup_count == 24
+  expect hiccup_count(:first) == 24
 }
 
 test "two ordinary calls of the same round come before each surprise" (seed: Int) {

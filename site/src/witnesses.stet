@@ -9,6 +9,7 @@ import ./wording
 
 pub view Guesses(findings: Findings) {
   score = findings.guesses
+  hiccups = hiccup_count(score.attempt)
 
   <section class="sheet light witness guesses">
     <Heading title="Your blind guesses" score={score}/>
@@ -23,13 +24,13 @@ pub view Guesses(findings: Findings) {
           "You often gave the same guess after the same two calls. One lucky habit can score three "
           "times, so the bar is higher. "
           {wording.odds(score)}
-        } else if score.out_of == hiccup_count {
+        } else if score.out_of == hiccups {
           {wording.odds(score)}
         } else {
-          "You left early, and the bar is still that of all {hiccup_count} hiccups."
+          "You left early, and the bar is still that of all {hiccups} hiccups."
         }
       </p>
-      <LuckChart score={score} unit="right guesses of {hiccup_count}"/>
+      <LuckChart score={score} unit="right guesses of {hiccups}"/>
     }
   </section>
 }

@@ -11,10 +11,10 @@ proof fn drift_loses_half_at_most(steps: [Step], round: Int, raced: [Race]) {
 proof fn half_is_not_clear(score: Score, steps: [Step], raced: [Race]) {
   require is_score_of_races(score, steps, raced) and score.points * 2 <= raced.size
   require every race in raced { 0 <= race.slip < steps.size }
-  claim not luck.is_long_shot(score.luck.dice, score.points)
+  claim not luck.is_long_shot(score.luck.dice, score.points, score.attempt)
 
   dice_cover_the_races(score.luck.dice, raced)
-  luck.half_is_no_long_shot(score.luck.dice, score.points)
+  luck.half_is_no_long_shot(score.luck.dice, score.points, score.attempt)
 }
 
 proof fn dice_cover_the_races(dice: [luck.Die], raced: [Race]) {
@@ -24,7 +24,13 @@ proof fn dice_cover_the_races(dice: [luck.Die], raced: [Race]) {
   if dice.size > 0 { dice_cover_the_races(dice[..dice.size - 1], raced) }
 }
 
-proof fn head_starts_are_not_clear(dice: [luck.Die], points: Int, steps: [Step], raced: [Race]) {
+proof fn head_starts_are_not_clear(
+  dice: [luck.Die],
+  points: Int,
+  attempt: Attempt,
+  steps: [Step],
+  raced: [Race],
+) {
   require every race in raced { 0 <= race.slip < steps.size and 0 <= race.rival < steps.size }
   require are_overdue_dice(dice, steps, raced)
   require points == raced.count(race => is_lost(steps, race))
@@ -32,10 +38,10 @@ proof fn head_starts_are_not_clear(dice: [luck.Die], points: Int, steps: [Step],
     if is_lost(steps, race) { race.favorite(steps) == :rival }
   }
 
-  claim not luck.is_long_shot(dice, points)
+  claim not luck.is_long_shot(dice, points, attempt)
 
   dice_cover_the_head_starts(dice, steps, raced)
-  luck.the_lowest_is_no_long_shot(dice, points)
+  luck.the_lowest_is_no_long_shot(dice, points, attempt)
 }
 
 proof fn dice_cover_the_head_starts(dice: [luck.Die], steps: [Step], raced: [Race]) {
