@@ -2,8 +2,8 @@
 //
 // A score is clear of luck if luck reaches it at most once in `long_odds` evenings.
 pub table Attempt | last_round: Int | long_odds: Int {
-  first  | 4 | 250
-  second | 7 | 1000
+  first           | 4               | 250
+  second          | 7               | 1000
 }
 
 // The two tries share each score's 1 night in 200. The page looks at two scores, so luck passes on

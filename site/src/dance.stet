@@ -1,4 +1,5 @@
 // The player's way through a program, and the record of how each call was answered.
+import ./attempts { Attempt }
 import ./calls { Call }
 import ./program { Cue, Program }
 
@@ -16,26 +17,48 @@ pub type Dance {
   pub readonly steps: List<Step> = [],
   // The first key that was pressed for the current cue, if that one was wrong.
   pub readonly stumble: Call? = none,
+  // This is the second from the moment that the encore is taken, even if none of it is danced.
+  pub readonly attempt: Attempt = :first,
+  pub readonly has_left: Bool = false,
   was_called: Bool = false,
   was_paused: Bool = false,
 }
   // The record holds the program's cues in order, so no slip is left out of it or made up.
   claim @steps.size <= @program.cues.size
   claim every i in 0..@steps.size { @steps[i].cue == @program.cues[i] }
+  // None of the encore is danced unless it was taken.
+  claim every step in @steps { step.cue.round <= @attempt.last_round }
 
 pub fn Dance.new(take program: Program) -> Dance {
   claim result.program == program and result.steps.is_empty()
   claim result.stumble is none and not result.was_called and not result.was_paused
+  claim result.attempt == :first and not result.has_left
 
   Dance { program }
 }
 
-// Returns the cue that's to be answered, or none when the evening is over.
+// Returns the cue that's to be answered, or none when the try's last round is over.
 pub fn Dance.cue(self) -> Cue? {
-  claim (result is none) == (@steps.size == @program.cues.size)
+  claim (result is none)
+    == every cue in @program.cues[@steps.size..] { cue.round > @attempt.last_round }
   claim if result is some(cue) { cue == @program.cues[@steps.size] }
 
-  @program.cues.get(@steps.size)
+  cue = try @program.cues.get(@steps.size)
+  if cue.round > @attempt.last_round { return none }
+  cue
+}
+
+// Whether the player has danced all four rounds, and has neither left nor gone on.
+pub fn Dance.can_be_extended(self) -> Bool {
+  @attempt == :first and @cue() is none and not @has_left
+}
+
+// Adds the encore's rounds.
+pub fn Dance.extend(edit self) {
+  require @can_be_extended()
+  claim identical(self, Dance { ..old self, attempt: :second })
+
+  @attempt = :second
 }
 
 // Returns the call as the player may see it. A hiccup hides it until they've guessed.
@@ -61,7 +84,7 @@ pub fn Dance.press(edit self, key: Call, ms: Int) -> Bool {
   claim result == ((old @cue()) is some(cue) and cue.call == key)
   claim @steps.size == old @steps.size + (if result { 1 } else { 0 })
   claim every i in 0..old @steps.size { @steps[i] == (old @steps)[i] }
-  claim @program == old @program
+  claim @program == old @program and @attempt == old @attempt and @has_left == old @has_left
 
   // The first key is the one that's recorded, whatever is pressed after it.
   claim if result { @steps[@steps.size - 1].first_key == (old @stumble else key) }
@@ -96,8 +119,9 @@ pub fn Dance.leave(edit self) {
     step.first_key == old @stumble and step.ms is none
   }
 
-  claim @program == old @program
+  claim @program == old @program and @attempt == old @attempt and @has_left
 
+  @has_left = true
   if @was_called and @cue() is some(cue) { @record(Step { cue, first_key: @stumble, ms: none }) }
 }
 

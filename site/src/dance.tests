@@ -52,5 +52,31 @@ test "keys do nothing once the evening is over" {
   while dance.cue() is some(cue) { _ = dance.press(cue.call, 400) }
   expect dance.progress(4) == 1.0
   for key in Call.all { expect not dance.press(key, 400) }
-  expect dance.steps.size == dance.program.cues.size and dance.stumble is none
+  expect dance.steps.size == dance.program.cues.count(cue => cue.round <= 4)
+    and dance.stumble is none
+}
+
+test "the encore goes on from where the four rounds stopped, and there's only one" (seed: Int) {
+  var dance = Dance(Program(seed))
+  while dance.cue() is some(cue) {
+    expect not dance.can_be_extended()
+    _ = dance.press(cue.call, 400)
+  }
+
+  last = copy dance.steps[dance.steps.size - 1].cue
+  dance.extend()
+  expect last.round == 4 and due(dance).round == 5 and due(dance).origin() == last.place
+  while dance.cue() is some(cue) { _ = dance.press(cue.call, 400) }
+  expect dance.steps.map(step => step.cue) == dance.program.cues and not dance.can_be_extended()
+}
+
+test "someone who leaves on the last call of round 4 can't go on, though it's on the record" {
+  var dance = Dance(Program(1))
+  for _ in 1..dance.program.cues.count(cue => cue.round <= 4) {
+    _ = dance.press(due(dance).call, 400)
+  }
+
+  dance.call()
+  dance.leave()
+  expect dance.cue() is none and not dance.can_be_extended()
 }

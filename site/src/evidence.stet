@@ -228,12 +228,15 @@ pub spec fn never_moves(steps: [Step], round: Int, direction: Int) -> Bool {
 
 // Practice or tiring alone is never taken for learning, however fast or unevenly it sets in.
 pub proof fn drift_is_not_learning(steps: [Step], attempt: Attempt) {
-  require every round in 2..=4 { only_drifts(steps, round) }
+  require every round in 2..=7 { only_drifts(steps, round) }
   claim not times(steps, attempt).is_clear()
 
   drift_loses_half_at_most(steps, 2, races.of_round(steps, 2))
   drift_loses_half_at_most(steps, 3, races.of_round(steps, 3))
   drift_loses_half_at_most(steps, 4, races.of_round(steps, 4))
+  drift_loses_half_at_most(steps, 5, races.of_round(steps, 5))
+  drift_loses_half_at_most(steps, 6, races.of_round(steps, 6))
+  drift_loses_half_at_most(steps, 7, races.of_round(steps, 7))
   half_is_not_clear(times(steps, attempt), steps, races.judged(steps))
 }
 

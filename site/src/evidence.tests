@@ -2,7 +2,7 @@ import random
 import ./dance { Dance }
 import ./pattern { Place }
 import ./program { Cue, Program }
-import ./races { step }
+import ./races { cues_of, step }
 
 // Returns a slip that takes 500 ms, between ordinary calls with these times.
 fn heat(before: [Int], after: [Int]) -> List<Step> {
@@ -30,11 +30,12 @@ test "each race counts once toward both typical times" {
 test "the time lost at a slip is told exactly, whatever the fingers and the rounds add" (
   seed: Int,
   cost: i8,
+  attempt: Attempt,
 ) {
   var rng = random.stream(seed, 1)
   fingers = List.filled_by(8, _ => rng.below(300))
-  rounds = List.filled_by(4, _ => 200 + rng.below(300))
-  steps = Program(seed).cues.map(cue => {
+  rounds = List.filled_by(7, _ => 200 + rng.below(300))
+  steps = cues_of(Program(seed), attempt).map(cue => {
     ms = fingers[cue.place]
       + rounds[cue.round - 1]
       + (if cue.kind == :slip { Int(cost) } else { 0 })
@@ -112,7 +113,7 @@ fn human_ms(cues: [Cue], at: Int, fingers: [Int], edit rng: random.Rng) -> Int {
 // `guess` is given the calls so far, and the right answer.
 fn evening(seed: Int, slip_cost: Int, guess: fn([Call], Call) -> Call) -> Dance {
   var dance = Dance(Program(seed)), rng = random.stream(seed, 1)
-  cues = dance.program.cues.list()
+  cues = cues_of(dance.program, :first)
   calls = cues.map(cue => cue.call)
   fingers = List.filled_by(16, _ => rng.below(150))
   for at, cue in cues {
@@ -187,7 +188,7 @@ test "nor does guessing the call that's overdue, going back, or carrying on acro
 // three possible calls to guess.
 fn hiccups_of(program: Program, choose: fn(Place) -> Int) -> List<Step> {
   var steps = List<Step>()
-  for cue in program.cues.filter(it => it.kind == :hiccup) {
+  for cue in cues_of(program, :first).filter(it => it.kind == :hiccup) {
     last = program.pattern.call_at(cue.origin())
     first_key = Call.all[(Int(last) + 1 + choose(cue.origin())) % 4]
     steps.push(Step { cue, first_key, ms: 500 })
@@ -245,7 +246,7 @@ test "most players who know three answers in four are found out by their guesses
 // is, and each time has up to `noise` ms more.
 fn drifting(seed: Int, noise: Int, ms: fn(Int) -> Int) -> List<Step> {
   var steps = List<Step>(), rng = random.stream(seed, 1)
-  for round in Program(seed).cues.chunks_by(cue => cue.round) {
+  for round in cues_of(Program(seed), :first).chunks_by(cue => cue.round) {
     for at, cue in round {
       steps.push(Step { cue, first_key: cue.call, ms: ms(at) + rng.below(noise + 1) })
     }
@@ -291,7 +292,7 @@ test "a change of pace within each round passes for learning at most 1 time in 2
 // has gone longest unheard. Each time has up to `noise` ms more.
 fn expectant(seed: Int, gain: Int, noise: Int) -> List<Step> {
   var steps = List<Step>(), heard = List<Call>(), rng = random.stream(seed, 1)
-  for cue in Program(seed).cues {
+  for cue in cues_of(Program(seed), :first) {
     ms = if cue.call == overdue_call(heard) { 600 - gain } else { 600 }
     steps.push(Step { cue, first_key: cue.call, ms: ms + rng.below(noise + 1) })
     heard.push(cue.call)

@@ -38,7 +38,7 @@ pub fn Findings.new(dance: Dance, belief: Belief) -> Findings {
   claim result.pattern == dance.program.pattern and result.steps == dance.steps
   claim result.guesses.points
     == dance.steps.count(step => step.cue.kind == :hiccup and step.first_key == step.cue.call)
-  claim evidence.are_blind_guesses(result.guesses.luck.dice, :first)
+  claim evidence.are_blind_guesses(result.guesses.luck.dice, dance.attempt)
     or result.guesses.luck.dice == evidence.habit_dice(dance.program.pattern, dance.steps)
 
   // What the player said is kept as they said it.
@@ -61,8 +61,8 @@ pub fn Findings.new(dance: Dance, belief: Belief) -> Findings {
   Findings {
     pattern: secret,
     steps: dance.steps,
-    guesses: evidence.guesses(secret, dance.steps, :first),
-    times: evidence.times(dance.steps, :first),
+    guesses: evidence.guesses(secret, dance.steps, dance.attempt),
+    times: evidence.times(dance.steps, dance.attempt),
     pace: evidence.pace(dance.steps, races.judged(dance.steps)),
     impression: belief.impression,
     rules,
@@ -101,7 +101,8 @@ pub proof fn learning_is_claimed_just_when_luck_is_beaten(dance: Dance, belief: 
   spec right = evidence.right_guesses(dance.steps)
   spec habit_dice = evidence.habit_dice(dance.program.pattern, dance.steps)
   claim if Findings(dance, belief) returns findings {
-    evidence.is_score_of_races(findings.times, dance.steps, races.judged(dance.steps))
+    findings.times.attempt == dance.attempt
+      and evidence.is_score_of_races(findings.times, dance.steps, races.judged(dance.steps))
       and evidence.are_overdue_dice(
         findings.times.other_luck.dice,
         dance.steps,
@@ -109,17 +110,21 @@ pub proof fn learning_is_claimed_just_when_luck_is_beaten(dance: Dance, belief: 
       )
       and if findings.verdict() returns verdict {
         (verdict != :unproven)
-          == ((right >= 15 and is_long_shot(habit_dice, right, :first))
+          == ((right >= evidence.guesses_needed(dance.attempt)
+              and is_long_shot(habit_dice, right, dance.attempt))
             or findings.times.is_long_shot_for_both())
       }
   }
 }
 
-// Someone with under 15 right guesses, whose pace only drifted, is never told that they learned.
+// Someone with under 15 right guesses, or 27 once they've taken the encore, is never told that they
+// learned if their pace only drifted.
 pub proof fn nobody_is_flattered(dance: Dance, belief: Belief) {
-  require evidence.right_guesses(dance.steps) < 15
-  require every round in 2..=4 { evidence.only_drifts(dance.steps, round) }
+  require evidence.right_guesses(dance.steps) < evidence.guesses_needed(dance.attempt)
+  require every round in 2..=7 { evidence.only_drifts(dance.steps, round) }
   claim if Findings(dance, belief) returns findings { findings.verdict() == :unproven }
 
-  if Findings(dance, belief) returns _ { evidence.drift_is_not_learning(dance.steps, :first) }
+  if Findings(dance, belief) returns _ {
+    evidence.drift_is_not_learning(dance.steps, dance.attempt)
+  }
 }

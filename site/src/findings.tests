@@ -1,4 +1,6 @@
+import ./attempts { Attempt }
 import ./program { Program }
+import ./races { cues_of }
 
 // Dances a whole evening at a steady pace, guessing right at the first `right_guesses` hiccups.
 fn danced(right_guesses: Int, slip_ms: Int) -> Dance {
@@ -62,13 +64,15 @@ data Answer { first_key: Call, is_paused: Bool, ms: u32 }
 test "any way of dancing gets an ending, whenever the player leaves" (
   seed: Int,
   unheard: u8,
+  attempt: Attempt,
   first: Answer,
   rest: List<Answer>,
   said: Belief,
 ) {
   answers = [first] + rest
   var dance = Dance(Program(seed))
-  for at in 0..dance.program.cues.size - unheard {
+  for at in 0..cues_of(dance.program, attempt).size - unheard {
+    if dance.can_be_extended() { dance.extend() }
     answer = answers[at % answers.size]
     if answer.is_paused { dance.pause() }
     if dance.press(answer.first_key, answer.ms) { continue }
@@ -77,11 +81,12 @@ test "any way of dancing gets an ending, whenever the player leaves" (
 
   findings = Findings(dance, said)
   expect (findings.pace is none) == (findings.times.out_of == 0)
-  expect findings.guesses.luck.bar(:first) >= 15
+  expect findings.guesses.luck.bar(dance.attempt) >= (if dance.attempt == :first { 15 } else { 27 })
 
   // The odds that the ending prints agree with its verdict.
   chances = [findings.guesses, findings.times].map(it => it.chance())
-  expect (findings.verdict() != :unproven) == chances.any(chance => chance <= 0.004)
+  most = if dance.attempt == :first { 0.004 } else { 0.001 }
+  expect (findings.verdict() != :unproven) == chances.any(chance => chance <= most)
 }
 
 test "an evening with every call paused has no races" {

@@ -9,7 +9,7 @@ import ./dancers { Dancers }
 import ./evening
 import ./evidence
 import ./pads { Pads }
-import ./program { first_judged_round, round_count }
+import ./program { first_judged_round }
 
 pub view Hall() {
   lit = match evening.line {
@@ -21,7 +21,7 @@ pub view Hall() {
     <header>
       <h1>"Your Feet Already Know"</h1>
       if evening.scene is :dancing(round) {
-        <p class="round">"Round {round} of {round_count}"</p>
+        <p class="round">"Round {round} of {evening.dance.attempt.last_round}"</p>
         <button class="ghost icon" aria-label="Pause" on.click={evening.pause()}>
           <Icon name={icons.pause}/>
         </button>
@@ -105,6 +105,7 @@ fn offer_to_leave() {
 
 view Rest(round: Int) {
   heard = evening.dance.steps.filter(step => step.cue.round == round and step.cue.kind != :hiccup)
+  is_last = round == evening.dance.attempt.last_round
 
   <p>
     <strong>
@@ -114,11 +115,11 @@ view Rest(round: Int) {
     </strong>
     if round + 1 == first_judged_round {
       "If Jeb gets the hiccups and loses a call, press whatever your fingers fancy."
-    } else if round < round_count {
+    } else if not is_last {
       "Can you go quicker?"
     }
   </p>
-  if round < round_count {
+  if not is_last {
     <button class="go" autofocus on.click={evening.strike_up()}>"Start round {round + 1}"</button>
   } else {
     <button class="go" autofocus on.click={evening.leave_the_floor()}>"Hear him out"</button>

@@ -1,4 +1,4 @@
-// Everything that the caller will say in one evening, written out before the music starts.
+// Everything that the caller may say in one evening, written out before the music starts.
 import random
 import ./attempts { Attempt }
 import ./calls { Call }
@@ -6,7 +6,8 @@ import ./pattern { Pattern, Place, next_place, place_count, places, previous_pla
 
 part proofs/program
 
-pub const round_count = 4
+// This includes the encore, which not everyone dances.
+pub const round_count = Attempt.second.last_round
 
 // The first round is a warm-up. It has no hiccups, and its times aren't judged.
 pub const first_judged_round = 2
@@ -43,6 +44,9 @@ pub type Program { pub readonly pattern: Pattern, pub readonly cues: List<Cue> }
   claim every i in 0..@cues.size { @cues[i].call == @pattern.call_at(@cues[i].place) }
   claim every i in 1..@cues.size { @cues[i].origin() == @cues[i - 1].place }
   claim every cue in @cues { 1 <= cue.round <= round_count }
+  claim every later in 0..@cues.size {
+    every earlier in 0..later { @cues[earlier].round <= @cues[later].round }
+  }
   // Each round has the four calls equally often, and gives each rule its share of the surprises.
   claim every round in 1..=round_count {
     is_fair_round(@cues.filter(cue => cue.round == round), round)

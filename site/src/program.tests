@@ -25,7 +25,7 @@ test "every round has each call equally often" (seed: Int) {
 
 test "each rule has one slip a round, and one hiccup after the warm-up" (seed: Int) {
   rounds = Program(seed).cues.chunks_by(cue => cue.round).map(round => round.list())
-  expect rounds.map(round => round[0].round) == [1, 2, 3, 4]
+  expect rounds.map(round => round[0].round) == [1, 2, 3, 4, 5, 6, 7]
   for i, round in rounds {
     slips = round.filter(cue => cue.kind == :slip).map(cue => cue.origin())
     hiccups = round.filter(cue => cue.kind == :hiccup).map(cue => cue.origin())
@@ -33,7 +33,7 @@ test "each rule has one slip a round, and one hiccup after the warm-up" (seed: I
     expect if i == 0 { hiccups.is_empty() } else { hiccups.sorted() == places }
   }
 
-  expect hiccup_count(:first) == 24
+  expect hiccup_count(:first) == 24 and hiccup_count(:second) == 48
 }
 
 test "two ordinary calls of the same round come before each surprise" (seed: Int) {
@@ -44,8 +44,9 @@ test "two ordinary calls of the same round come before each surprise" (seed: Int
   }
 }
 
-test "an evening is some 300 calls, and its pattern is any of the twenty" {
+test "an evening is some 300 calls, an encore some 230, and the pattern is any of the twenty" {
   programs = List.filled_by(300, seed => Program(seed))
-  expect programs.all(program => 250 <= program.cues.size <= 370)
+  expect programs.all(program => 250 <= program.cues.count(cue => cue.round <= 4) <= 370)
+  expect programs.all(program => 190 <= program.cues.count(cue => cue.round > 4) <= 290)
   expect pattern.all().all(secret => programs.any(program => program.pattern == secret))
 }

@@ -142,9 +142,16 @@ pub fn of_round(steps: [Step], round: Int) -> List<Race> {
   evened(possible_races(steps, round))
 }
 
-// People speed up a lot while they find the keys, so the warm-up isn't judged.
+// People speed up a lot while they find the keys, so the warm-up isn't judged. A round that wasn't
+// danced has no races.
 pub fn judged(steps: [Step]) -> List<Race> {
-  claim result == of_round(steps, 2) + of_round(steps, 3) + of_round(steps, 4)
+  claim result
+    == of_round(steps, 2)
+      + of_round(steps, 3)
+      + of_round(steps, 4)
+      + of_round(steps, 5)
+      + of_round(steps, 6)
+      + of_round(steps, 7)
 
   var races = List<Race>()
   for round in first_judged_round..=round_count { races.append(of_round(steps, round)) }

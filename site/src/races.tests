@@ -1,9 +1,14 @@
+import ./attempts { Attempt }
 import ./dance { Dance }
 import ./pattern { Place }
 import ./program { Cue, Kind, Program }
 
 pub fn step(kind: Kind, place: Place, ms: Int?, round: Int = 2) -> Step {
   Step { cue: Cue { call: :star, kind, place, round }, first_key: :star, ms }
+}
+
+pub fn cues_of(program: Program, attempt: Attempt) -> List<Cue> {
+  program.cues.filter(cue => cue.round <= attempt.last_round)
 }
 
 fn rivals(races: [Race]) -> List<Int> { races.map(race => race.rival) }
@@ -49,10 +54,11 @@ test "the races left out are those of the slip with the most rivals, furthest fi
 test "in each round the slip comes first in half of the races, whenever the player leaves" (
   seed: Int,
   unheard: u8,
+  attempt: Attempt,
 ) {
-  cues = Program(seed).cues
+  cues = cues_of(Program(seed), attempt)
   steps = cues[..max(cues.size - unheard, 0)].map(cue => Step { cue, first_key: cue.call, ms: 400 })
-  for round in 1..=4 {
+  for round in 1..=7 {
     races = of_round(steps, round)
     expect races.count(race => race.slip < race.rival) * 2 == races.size
   }
@@ -71,4 +77,10 @@ test "a call is overdue once the other three have been heard since it was" {
   expect Race { slip: 4, rival: 7 }.favorite(steps) == :rival
   expect Race { slip: 4, rival: 5 }.favorite(steps) == :neither
   expect Race { slip: 6, rival: 7 }.favorite(steps) == :neither
+}
+
+test "each round of the encore is judged with the rest" {
+  round = each(2..=7)
+  calm = List.filled(3, step(:ordinary, 5, 400, round: round))
+  expect rivals(judged(calm + [step(:slip, 5, 900, round: round)] + calm)) == [2, 6]
 }

@@ -3,11 +3,11 @@ import ./evidence { Pace, Score }
 import ./findings { Findings, Verdict }
 
 pub table headline(verdict: Verdict) -> Str {
-  :feet_alone     => "Your feet already knew."
-  :feet_and_hunch => "Your feet knew. Your head had a hunch."
+  :feet_alone         => "Your feet already knew."
+  :feet_and_hunch     => "Your feet knew. Your head had a hunch."
   :feet_and_certainty => "Your feet knew. Your head was onto him."
-  :feet_and_head  => "You caught him, head and feet."
-  :unproven       => "Your feet aren't telling."
+  :feet_and_head      => "You caught him, head and feet."
+  :unproven           => "Your feet aren't telling."
 }
 
 pub fn summary(findings: Findings) -> Text {
@@ -15,7 +15,8 @@ pub fn summary(findings: Findings) -> Text {
   match findings.verdict() {
     :feet_alone => "You took the calls for random, and named {named}. Yet {signs(findings)}."
     :feet_and_hunch => "You sensed something, but named {named}. Yet {signs(findings)}."
-    :feet_and_certainty => "You were sure of a pattern, and named {named}. On the floor, {signs(findings)}."
+    :feet_and_certainty =>
+      "You were sure of a pattern, and named {named}. On the floor, {signs(findings)}."
     :feet_and_head => "You named {named}, and it showed on the floor: {signs(findings)}."
     :unproven => {
       "You may have picked some of it up, but your guesses and your times could both be luck, so "

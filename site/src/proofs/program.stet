@@ -79,6 +79,9 @@ proof fn order_is_no_matter(cues: [Cue], round: Int, before: [Surprise], after: 
 // Whether the cues are all the rounds before `next`, and each of those is fair.
 spec fn is_fair_before(cues: [Cue], next: Int) -> Bool {
   (every cue in cues { 1 <= cue.round < next })
+    and (every later in 0..cues.size {
+      every earlier in 0..later { cues[earlier].round <= cues[later].round }
+    })
     and (every round in 1..next { is_fair_round(cues.filter(cue => cue.round == round), round) })
     and is_within(cues, 0)
     and stays_close(cues)
