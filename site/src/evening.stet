@@ -4,6 +4,7 @@ import ./band
 import ./caller { Line }
 import ./calls { Call }
 import ./dance { Dance }
+import ./encore
 import ./figures { Square }
 import ./findings { Belief, Findings }
 import ./program { Program }
@@ -13,8 +14,9 @@ const gap = 240ms
 const cheer_time = 800ms
 const lead_in = 1200ms
 
-// Each case of the dance has the round that it's in, or that it follows.
-pub type Scene = welcome | dancing(Int) | paused(Int) | resting(Int) | asking | ending(Findings)
+// Each case of the dance has the round that it's in, or that it follows. `offering` is a rest at
+// which Jeb offers the encore.
+pub type Scene = welcome | dancing(Int) | paused(Int) | resting(Int) | offering(Int) | asking | ending(Findings)
 
 pub var scene = Scene.welcome
 pub var dance = new_dance()
@@ -52,15 +54,27 @@ action call_after(delay: Duration) {
 }
 
 fn rest(round: Int) {
-  @scene = :resting(round)
-  @line = :chatter(banter(round))
+  if encore.is_offered(@dance) {
+    @scene = :offering(round)
+    @line = :chatter("The fiddler's still warm! Care for three more rounds? It's about four minutes.")
+  } else {
+    @scene = :resting(round)
+    @line = :chatter(banter(round))
+  }
 }
 
 table banter(round: Int) -> Str {
   1    => "Mighty fine! Calling's thirsty work. I'll just have a drop of this cider…"
   2    => "Beg pardon. That cider's livelier than it looks."
   3    => "One more round! I've tried holding my breath, and it's no use."
+  5    => "Now that's an encore! I tried a spoonful of sugar, and it only made me thirsty."
+  6    => "Last round, and this time I mean it. Somebody hide that jug."
   else => "Bow to your partner, that's the dance! But before you go…"
+}
+
+pub fn take_the_encore() {
+  encore.accept(edit @dance)
+  strike_up()
 }
 
 pub fn press(key: Call) {
@@ -70,7 +84,7 @@ pub fn press(key: Call) {
       perform(key)
     }
     :dancing(_) => answer(key)
-    :paused(_) | :resting(_) | :asking | :ending(_) => {}
+    :paused(_) | :resting(_) | :offering(_) | :asking | :ending(_) => {}
   }
 }
 

@@ -47,6 +47,7 @@ pub view Hall() {
         :dancing(_) => <Prompt/>
         :paused(_) => <Paused/>
         :resting(round) => <Rest round={round}/>
+        :offering(round) => <Offer round={round}/>
         :asking | :ending(_) => {}
       }
     </footer>
@@ -97,22 +98,18 @@ view Paused() {
 }
 
 fn offer_to_leave() {
-  detail = "You'll skip to the ending, which has more to tell you if you dance all four rounds."
+  rounds = if evening.dance.attempt == :first { "four" } else { "seven" }
+  detail = "You'll skip to the ending, which has more to tell you if you dance all {rounds} rounds."
   if await dialog.confirm("Call it a night?", detail: detail, accept: "Leave", decline: "Stay") {
     evening.leave_the_floor()
   }
 }
 
 view Rest(round: Int) {
-  heard = evening.dance.steps.filter(step => step.cue.round == round and step.cue.kind != :hiccup)
   is_last = round == evening.dance.attempt.last_round
 
   <p>
-    <strong>
-      "Round {round}: {heard.count(step => step.is_right())} of {heard.size} right first time"
-      if evidence.median(heard.filter_map(step => step.ms)) is some(ms) { ", typically in {ms} ms" }
-      ". "
-    </strong>
+    <Recap round={round}/>
     if round + 1 == first_judged_round {
       "If Jeb gets the hiccups and loses a call, press whatever your fingers fancy."
     } else if not is_last {
@@ -124,4 +121,20 @@ view Rest(round: Int) {
   } else {
     <button class="go" autofocus on.click={evening.leave_the_floor()}>"Hear him out"</button>
   }
+}
+
+view Offer(round: Int) {
+  <p><Recap round={round}/></p>
+  <button class="go" autofocus on.click={evening.take_the_encore()}>"Dance the encore"</button>
+  <button class="ghost" on.click={evening.leave_the_floor()}>"Hear him out"</button>
+}
+
+view Recap(round: Int) {
+  heard = evening.dance.steps.filter(step => step.cue.round == round and step.cue.kind != :hiccup)
+
+  <strong>
+    "Round {round}: {heard.count(step => step.is_right())} of {heard.size} right first time"
+    if evidence.median(heard.filter_map(step => step.ms)) is some(ms) { ", typically in {ms} ms" }
+    ". "
+  </strong>
 }

@@ -114,6 +114,46 @@ pub fn after_evening(guesses_well: Bool = false, slip_cost: Int = 0) -> Player {
   player
 }
 
+// Returns a plan for each rule, given how many rules have each. A plan has a letter for each of the
+// rule's hiccups: R to guess right, and a or b for one of the two wrong calls that are possible.
+pub fn plans(groups: [(Size, Str)]) -> List<Text> {
+  groups.flat_map(((count, plan)) => List.filled(count, Text(plan)))
+}
+
+pub fn fourteen_right() -> List<Text> { plans([(6, "RRa"), (2, "Rab")]) }
+
+// Answers one call. The rules get their plans in the order of their first hiccups.
+pub fn Player.follow(edit self, planned: [Text]) {
+  if not @is_hiccup() { return @answer() }
+  pair = @heard.last_items(2).list()
+  asked = @guesses.keys().map(at => @heard[at - 2..at].list())
+  plan = planned[asked.find(pair) else asked.size]
+  right = @expected()
+  wrong = moves.filter(move => move != right and move != pair[1])
+  @guess(match plan[asked.count(it => it == pair)] {
+    'R' => right
+    'a' => wrong[0]
+    else => wrong[1]
+  })
+}
+
+// Dances by these plans, with the encore if need be, and stops at the rest after `last_round`.
+pub fn after_plans(planned: [Text], last_round: Int = 4) -> Player {
+  var player = start()
+  for round in 1..=last_round {
+    if round > 1 { player.go(if round == 5 { "Dance the encore" } else { "Start round {round}" }) }
+    while player.tab.is_visible("Pause") { player.follow(planned) }
+  }
+
+  player
+}
+
+// Goes from the last rest to the ending.
+pub fn Player.hear_him_out(self, known: Int = 0) {
+  @tab.click("Hear him out")
+  @tell("They seemed random", known)
+}
+
 pub fn Player.leave_early(self) {
   @tab.click("Pause")
   @tab.click("Leave early")
