@@ -51,6 +51,10 @@ test "declining the encore leads to the four-round ending" {
   expect tab.texts(css(".guesses .bar")) == ["15 or more beats luck"]
   expect tab.count(css(".quilts figure")) == 4
   expect tab.has_text(css("summary"), "He slipped 32 times.")
+  expect tab.count(css(".first-try")) == 0
+  for figure in ["two tries", "in 250.", "rounds 2 to 7", "in 1,000.", "in 200.", "in 100."] {
+    expect tab.has_text(css("aside"), figure)
+  }
 }
 
 test "the encore is three more rounds, each with its own banter, and then the questions" {
@@ -134,4 +138,142 @@ test "a reload asks first at the offer and in the encore" {
   if each(false, true) { player.go("Dance the encore") }
   player.tab.reload()
   expect player.tab.browser_messages() == ["Leave site?"]
+}
+
+// The rest of these tests are about the ending that follows an encore.
+
+const stricter =
+  "The second try has a stricter bar: 1 night in 1,000, where the first had 1 in 250."
+
+fn twenty_seven_right() -> List<Text> { plans([(3, "RRaRRb"), (3, "RRaRba"), (2, "RabRRa")]) }
+
+test "27 of 48 beats luck, the ending has all seven rounds, and the next evening has four" {
+  set_time_limit(120s)
+  player = after_plans(twenty_seven_right(), last_round: 7)
+  tab = player.tab
+  player.hear_him_out()
+  expect tab.texts(css("h1")) == ["Your feet already knew."]
+  expect tab.has_text(css(".summary"), "you guessed 27 of his 48 hiccups.")
+  expect tab.texts(css(".guesses h2")) == ["27 of 48 hiccups guessed right"]
+  expect tab.has_text(css(".guesses"), "Luck alone gets 27 or more on about 1 night in 1,091.")
+  expect tab.texts(css(".guesses .luck text"))
+    == ["27 or more beats luck", "Luck averages 16", "You: 27"]
+  expect tab.texts(css(".guesses .first-try"))
+    == ["After four rounds, you had 14 of 24. {stricter}"]
+  expect tab.count(css(".guesses .tally span")) == 48 and tab.count(css(".guesses .right")) == 27
+  expect tab.texts(css(".beliefs .tally")).map(it => it.words().list().size) == List.filled(8, 6)
+  expect tab.texts(css(".pace .round text:first-child")).last_items(3)
+    == ["Round 5", "Round 6", "Round 7"]
+  expect tab.count(css(".quilts figure")) == 7 and tab.count(css(".patch")) == player.heard.size
+  expect tab.count(css(".patch.slip")) == 56
+    and tab.has_text(css("summary"), "He slipped 56 times.")
+  expect not tab.screen().contains("five minutes")
+
+  tab.click("Dance again")
+  player.go("Start the dance")
+  expect tab.is_visible("Round 1 of 4")
+}
+
+test "26 of 48 could be luck, and there's no second offer" {
+  set_time_limit(120s)
+  player = after_plans(plans([(2, "RRaRRb"), (4, "RRaRba"), (2, "RabRRa")]), last_round: 7)
+  tab = player.tab
+  expect not is_at_offer(player)
+  player.hear_him_out()
+  expect tab.texts(css("h1")) == ["Your feet aren't telling."]
+  expect tab.texts(css(".guesses h2")) == ["26 of 48 hiccups guessed right"]
+  expect tab.has_text(css(".guesses"), "on about 1 night in 424.")
+  expect tab.texts(css(".guesses .stamp")) == ["Could be luck"]
+}
+
+test "a habit that fits six rules is no better for being danced twice as long" {
+  set_time_limit(120s)
+  player = after_plans(plans([(6, "RRRRRR"), (2, "aaaaaa")]), last_round: 7)
+  tab = player.tab
+  player.hear_him_out()
+  expect tab.texts(css("h1")) == ["Your feet aren't telling."]
+  expect tab.texts(css(".guesses h2")) == ["36 of 48 hiccups guessed right"]
+  expect tab.has_text(css(".guesses"), "One lucky habit can score six times")
+  expect tab.has_text(css(".guesses"), "on about 1 night in 50.")
+  expect tab.has_text(css(".guesses .first-try"), "you had 18 of 24.")
+}
+
+test "someone who leaves the encore partway is held to its whole bar" {
+  set_time_limit(120s)
+  player = after_plans(plans([(6, "RRaR"), (2, "RabR")]), last_round: 5)
+  tab = player.tab
+  player.go("Start round 6")
+  player.leave_early()
+  player.tell("They seemed random")
+  expect tab.texts(css("h1")) == ["Your feet aren't telling."]
+  expect tab.texts(css(".guesses h2")) == ["22 of 32 hiccups guessed right"]
+  expect tab.has_text(
+    css(".guesses"),
+    "You left early, and the bar is still that of all 48 hiccups.",
+  )
+  expect tab.texts(css(".guesses .bar")) == ["27 or more beats luck"]
+  expect tab.count(css(".quilts figure")) == 6
+}
+
+test "even if they leave before its first call" {
+  set_time_limit(120s)
+  player = after_plans(fourteen_right())
+  tab = player.tab
+  tab.click("Dance the encore")
+  player.leave_early()
+  player.tell("They seemed random")
+  expect tab.texts(css(".guesses .bar")) == ["27 or more beats luck"]
+  expect tab.count(css(".quilts figure")) == 4
+
+  // No race was added, so the card gives the same count twice.
+  (_, some(stood)) =
+    tab.texts(css(".times .first-try"))[0].cut_text("slower ") else panic("no count")
+  expect stood.starts_with("on the slip in 0 of ") and stood.ends_with(stricter)
+  expect tab.has_text(css(".times"), "5 ms slower {stood.cut('.').0}.")
+}
+
+// Guesses every hiccup wrongly and pauses on every slip after the warm-up, up to the offer.
+fn after_pausing_on_slips() -> Player {
+  var player = start()
+  player.dance_round()
+  for round in 2..=4 {
+    player.go("Start round {round}")
+    while player.tab.is_visible("Pause") {
+      if player.kind_of_call() == :slip {
+        player.tab.press("escape")
+        player.go("Keep dancing")
+      }
+
+      player.follow(plans([(8, "aba")]))
+    }
+  }
+
+  player
+}
+
+test "the encore's times can beat luck alone" {
+  set_time_limit(120s)
+  var player = after_pausing_on_slips()
+  tab = player.tab
+  for button in ["Dance the encore", "Start round 6", "Start round 7"] {
+    player.go(button)
+    player.dance_round(slip_cost: 100)
+  }
+
+  player.hear_him_out()
+  expect tab.texts(css("h1")) == ["Your feet already knew."]
+  expect tab.texts(css(".times h2")) == ["100 ms slower when he broke a rule"]
+  races = tab.texts(css(".times .you"))[0].strip_prefix("You: ") else panic("no score")
+  expect tab.has_text(css(".times"), "slower on the slip in {races} of {races} races.")
+  expect tab.texts(css(".times .first-try"))
+    == ["After four rounds, there had been no races. {stricter}"]
+}
+
+test "someone who paused on every slip isn't told that they left" {
+  set_time_limit(120s)
+  player = after_pausing_on_slips()
+  player.hear_him_out()
+  expect player.tab.is_visible(
+    "There were no times to compare. A call that you paused on isn't timed."
+  )
 }

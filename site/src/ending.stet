@@ -1,8 +1,9 @@
 // The last screen, which gives the secret away and weighs the evidence.
-import ./attempts { Attempt, odds_for_an_evening }
+import ./attempts { Attempt, odds_for_a_score, odds_for_an_evening }
 import ./beliefs { Beliefs }
 import ./caller { Caller }
 import ./findings { Findings }
+import ./program { first_judged_round, round_count }
 import ./record { Record }
 import ./secret { Secret }
 import ./witnesses { Guesses, Times }
@@ -34,12 +35,17 @@ view SmallPrint() {
   <aside>
     <p>
       <strong>"How we judge. "</strong>
-      "A score beats luck only if luck would reach it on at most 1 night in {Attempt.first.long_odds}. There are "
-      "two scores, so luck passes for learning on at most 1 night in {odds_for_an_evening}. That allows "
+      "There are two tries. In the first four rounds, a score beats luck only if luck would reach "
+      "it on at most 1 night in {Attempt.first.long_odds}. If you finish them and neither score "
+      "does, Jeb offers an encore. Once you take it, each score covers rounds "
+      "{first_judged_round} to {round_count} together, and needs 1 night in "
+      "{Attempt.second.long_odds.with_commas()}. The two tries add up to 1 night in "
+      "{odds_for_a_score}. There are two scores, so luck passes for learning on at most 1 night "
+      "in {odds_for_an_evening}. That allows "
       "for practice, tiring and most habits. But if you came with a way of guessing, or a knack for "
       "certain runs of keys, that happens to fit most of his rules, we can't tell that from "
-      "learning. Falling short doesn't show that you learned nothing, since five minutes can hide a "
-      "small effect."
+      "learning. Falling short doesn't show that you learned nothing, since one short evening can "
+      "hide a small effect."
     </p>
     <p>
       <strong>"Where it comes from. "</strong>

@@ -1,4 +1,5 @@
 // Puts what the player did beside what they believe, and decides what the ending may say.
+import ./attempts { Attempt }
 import ./calls { Call }
 import ./dance { Dance, Step }
 import ./evidence { Pace, Score }
@@ -24,12 +25,33 @@ pub data RuleFinding { key place: Place, rule: Rule, hiccups: List<Step>, named:
 
 pub fn RuleFinding.is_named(self) -> Bool { @named == @rule.next }
 
+// What the two scores stood at after four rounds.
+pub data FirstTry { guesses: Score, times: Score }
+
+fn first_try_of(dance: Dance) -> FirstTry? {
+  spec danced = dance.steps.filter(step => step.cue.round <= 4)
+  claim (result is none) == (dance.attempt == :first)
+  claim if result is some(stood) {
+    stood.guesses.points == evidence.right_guesses(danced)
+      and evidence.is_score_of_races(stood.times, danced, races.judged(danced))
+  }
+
+  if dance.attempt == :first { return none }
+  steps = dance.steps.filter(step => step.cue.round <= Attempt.first.last_round)
+  FirstTry {
+    guesses: evidence.guesses(dance.program.pattern, steps, :first),
+    times: evidence.times(steps, :first),
+  }
+}
+
 pub type Findings {
   pub readonly pattern: Pattern,
   pub readonly steps: List<Step>,
   pub readonly guesses: Score,
   pub readonly times: Score,
   pub readonly pace: Pace?,
+  // This is none unless the encore was taken.
+  pub readonly first_try: FirstTry?,
   pub readonly impression: Impression,
   pub readonly rules: List<RuleFinding>,
 }
@@ -64,6 +86,7 @@ pub fn Findings.new(dance: Dance, belief: Belief) -> Findings {
     guesses: evidence.guesses(secret, dance.steps, dance.attempt),
     times: evidence.times(dance.steps, dance.attempt),
     pace: evidence.pace(dance.steps, races.judged(dance.steps)),
+    first_try: first_try_of(dance),
     impression: belief.impression,
     rules,
   }
@@ -71,6 +94,9 @@ pub fn Findings.new(dance: Dance, belief: Belief) -> Findings {
 
 // Whether the player guessed so much by habit that it takes more right guesses than usual.
 pub fn Findings.has_habit(self) -> Bool { @guesses.bar() > evidence.usual_bar(@guesses.attempt) }
+
+// Returns the most guesses that any one rule got.
+pub fn Findings.most_asked(self) -> Int { @rules.map(rule => rule.hiccups.size).max() else 0 }
 
 pub fn Findings.rules_named(self) -> Int { @rules.count(rule => rule.is_named()) }
 

@@ -1,4 +1,4 @@
-import ./attempts { Attempt }
+import random
 import ./program { Program }
 import ./races { cues_of }
 
@@ -98,4 +98,20 @@ test "an evening with every call paused has no races" {
 
   findings = Findings(dance, belief(:nothing, 0))
   expect findings.times.out_of == 0 and not findings.times.is_clear() and findings.pace is none
+}
+
+test "what the scores stood at after four rounds is what the four-round ending would have said" (
+  seed: Int,
+) {
+  var dance = Dance(Program(seed)), rng = random.stream(seed, 1)
+  var endings = List<Findings>()
+  for attempt in Attempt.all {
+    if attempt == :second { dance.extend() }
+    while dance.cue() is not none { _ = dance.press(Call.all[rng.below(4)], rng.below(900)) }
+    endings.push(Findings(dance, Belief { impression: :nothing }))
+  }
+
+  expect endings[0].first_try is none
+  expect endings[1].first_try == FirstTry { guesses: endings[0].guesses, times: endings[0].times }
+  expect endings[1].guesses.out_of == 48 and endings[1].times.out_of > endings[0].times.out_of
 }

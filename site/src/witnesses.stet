@@ -1,4 +1,5 @@
 // Sets out the guesses and the times, each beside what luck would do.
+import ./attempts { Attempt }
 import ./charts { LuckChart, PaceChart, RoundPace }
 import ./dance { Step }
 import ./evidence { Score }
@@ -21,8 +22,8 @@ pub view Guesses(findings: Findings) {
       <p>
         "He never gave a call twice running, which left one chance in three. "
         if findings.has_habit() {
-          "You often gave the same guess after the same two calls. One lucky habit can score three "
-          "times, so the bar is higher. "
+          "You often gave the same guess after the same two calls. One lucky habit can score "
+          "{wording.in_words(findings.most_asked())} times, so the bar is higher. "
           {wording.odds(score)}
         } else if score.out_of == hiccups {
           {wording.odds(score)}
@@ -30,7 +31,13 @@ pub view Guesses(findings: Findings) {
           "You left early, and the bar is still that of all {hiccups} hiccups."
         }
       </p>
-      <LuckChart score={score} unit="right guesses of {hiccups}"/>
+      <LuckChart
+        score={score}
+        unit="right guesses of {if findings.has_habit() { score.out_of } else { hiccups }}"
+      />
+    }
+    if findings.first_try is some(stood) {
+      <FirstTry>"you had {stood.guesses.points} of {stood.guesses.out_of}."</FirstTry>
     }
   </section>
 }
@@ -52,9 +59,27 @@ pub view Times(findings: Findings) {
       </p>
       <LuckChart score={score} unit="lost races"/>
     } else {
-      <p>"You left before there were times to compare."</p>
+      <p>"{wording.why_no_times(findings)}"</p>
+    }
+    if findings.first_try is some(stood) {
+      <FirstTry>
+        if stood.times.out_of == 0 {
+          "there had been no races."
+        } else {
+          "you were over {evidence.dead_heat_ms} ms slower on the slip in "
+          "{stood.times.points} of {stood.times.out_of} races."
+        }
+      </FirstTry>
     }
   </section>
+}
+
+view FirstTry(children: view()) {
+  <p class="first-try">
+    "After four rounds, " children()
+    " The second try has a stricter bar: 1 night in {Attempt.second.long_odds.with_commas()}, where "
+    "the first had 1 in {Attempt.first.long_odds}."
+  </p>
 }
 
 fn paces_by_round(steps: [Step]) -> List<RoundPace> {

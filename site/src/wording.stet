@@ -1,6 +1,7 @@
 // The sentences of the ending that depend on the results.
 import ./evidence { Pace, Score }
 import ./findings { Findings, Verdict }
+import ./program { first_judged_round }
 
 pub table headline(verdict: Verdict) -> Str {
   :feet_alone         => "Your feet already knew."
@@ -52,6 +53,27 @@ pub fn slip_cost(pace: Pace) -> Text {
   gap = pace.slip_ms - pace.ordinary_ms
   if gap == 0 { return "Just as quick when he broke a rule" }
   "{gap.abs()} ms {if gap > 0 { "slower" } else { "quicker" }} when he broke a rule"
+}
+
+// Someone who paused on every slip has no races, however long they stayed.
+pub fn why_no_times(findings: Findings) -> Str {
+  // The call that a player leaves on has no time either, so the last one says nothing of pauses.
+  first_paused = findings.steps.find_where(step => step.cue.round >= first_judged_round and step.ms is none)
+  if first_paused is some(at) and at < findings.steps.size - 1 {
+    "There were no times to compare. A call that you paused on isn't timed."
+  } else {
+    "You left before there were times to compare."
+  }
+}
+
+pub fn in_words(count: Int) -> Text {
+  match count {
+    3 => "three"
+    4 => "four"
+    5 => "five"
+    6 => "six"
+    else => "{count}"
+  }
 }
 
 expect how_often(0.00501) == "on about 1 night in 199."
