@@ -1,5 +1,5 @@
 import test_tabs { css }
-import ./player { after_evening, start }
+import ./player { after_evening, after_plans, fourteen_right, start }
 
 with test_tabs
 
@@ -62,4 +62,26 @@ test "someone who was sure of a pattern isn't told that they had a hunch" {
   expect player.tab.texts(css(".summary")) == [
     "You were sure of a pattern, and named 5 of his 8 rules. On the floor, you guessed 24 of his 24 hiccups.",
   ]
+}
+
+test "someone who names six rules or more, but doesn't beat luck, is told how many they named" {
+  set_time_limit(240s)
+  (known, took_encore) = each((5, false), (6, false), (8, false), (7, true))
+  player = after_plans(fourteen_right())
+  if took_encore {
+    player.go("Dance the encore")
+    player.leave_early()
+  } else {
+    player.tab.click("Hear him out")
+  }
+
+  player.tell("They seemed random", known)
+  summary = if known == 5 {
+    "You may have picked some of it up, but your guesses and your times could both be luck, so we won't say that you did."
+  } else {
+    "You named {known} of his 8 rules. But your guesses and your times could still be luck, so we won't say that your feet knew them."
+  }
+
+  expect player.tab.texts(css("h1")) == ["Your feet aren't telling."]
+  expect player.tab.texts(css(".summary")) == [summary]
 }

@@ -1,6 +1,6 @@
 // The sentences of the ending that depend on the results.
 import ./evidence { Pace, Score }
-import ./findings { Findings, Verdict }
+import ./findings { Findings, Verdict, rules_to_know }
 import ./program { first_judged_round }
 
 pub table headline(verdict: Verdict) -> Str {
@@ -19,6 +19,10 @@ pub fn summary(findings: Findings) -> Text {
     :feet_and_certainty =>
       "You were sure of a pattern, and named {named}. On the floor, {signs(findings)}."
     :feet_and_head => "You named {named}, and it showed on the floor: {signs(findings)}."
+    :unproven if findings.rules_named() >= rules_to_know => {
+      "You named {named}. But your guesses and your times could still be luck, so we won't say "
+        + "that your feet knew them."
+    }
     :unproven => {
       "You may have picked some of it up, but your guesses and your times could both be luck, so "
         + "we won't say that you did."
