@@ -1,5 +1,5 @@
 import test_tabs { css, open_tab, wait }
-import ./player { at_first_hiccup, other_than, start }
+import ./player { Player, at_first_hiccup, moves, other_than, start }
 
 with test_tabs
 
@@ -85,4 +85,54 @@ test "a reload asks first from the first answer until the ending, and at no othe
   if stage == :started_over { player.tab.click("Dance again") }
   player.tab.reload()
   expect player.tab.browser_messages().has("Leave site?") == (stage is :paused | :resting | :asking)
+}
+
+// Dances a round in few steps, since each is slow in a real browser. Every guess is wrong.
+fn hurry_through_round(player: Player) {
+  var last = ""
+  loop {
+    words = player.tab.texts(css(".speech"))[0]
+    if words == "Hic!" {
+      player.press(last)
+      continue
+    }
+
+    last = moves.first_where(move => words.contains(move) or words.contains(move.lower_ascii()))
+      else return
+    player.press(last)
+    wait(240ms)
+  }
+}
+
+test "the offer and the ending of seven rounds fit a small phone" {
+  set_time_limit(15m)
+  player = start()
+  tab = player.tab
+  tab.resize(360, 640)
+  for round in 1..=7 {
+    if round == 5 {
+      for button in tab.bounding_boxes(css("footer button")) {
+        expect button.x >= 0.0
+          and button.x + button.width <= 360.0
+          and button.y + button.height <= 640.0
+      }
+    }
+
+    if round > 1 {
+      player.go(if round == 5 { "Dance the encore" } else { "Start round {round}" })
+    }
+
+    hurry_through_round(player)
+  }
+
+  player.hear_him_out()
+  tab.click(css("summary"))
+  expect tab.count(css(".quilts figure")) == 7
+  for width in [320, 360, 700] {
+    tab.resize(width, 640)
+    expect not tab.overflows_horizontally(css("html"))
+    for token in tab.bounding_boxes(css(".tally span")) {
+      expect token.x + token.width <= F64(width)
+    }
+  }
 }
