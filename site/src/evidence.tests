@@ -110,13 +110,14 @@ fn human_ms(cues: [Cue], at: Int, fingers: [Int], edit rng: random.Rng) -> Int {
   250 + (practice + noise).to_int_clamped(0, 5000) + quirks
 }
 
-// `guess` is given the calls so far, and the right answer.
+// Dances all seven rounds. `guess` is given the calls so far, and the right answer.
 fn evening(seed: Int, slip_cost: Int, guess: fn([Call], Call) -> Call) -> Dance {
   var dance = Dance(Program(seed)), rng = random.stream(seed, 1)
-  cues = cues_of(dance.program, :first)
+  cues = dance.program.cues.list()
   calls = cues.map(cue => cue.call)
   fingers = List.filled_by(16, _ => rng.below(150))
   for at, cue in cues {
+    if dance.can_be_extended() { dance.extend() }
     if cue.kind == :hiccup and dance.press(guess(calls[..at], cue.call), 800) { continue }
     cost = if cue.kind == :slip { slip_cost } else { 0 }
     _ = dance.press(cue.call, human_ms(cues, at, fingers, edit rng) + cost)
@@ -125,50 +126,79 @@ fn evening(seed: Int, slip_cost: Int, guess: fn([Call], Call) -> Call) -> Dance 
   dance
 }
 
-fn guessed(dance: Dance) -> Score { guesses(dance.program.pattern, dance.steps, :first) }
+fn steps_of(steps: [Step], attempt: Attempt) -> List<Step> {
+  steps.filter(step => step.cue.round <= attempt.last_round)
+}
 
-fn shows_learning(dance: Dance) -> Bool {
-  guessed(dance).is_clear() or times(dance.steps, :first).is_clear()
+fn guessed(dance: Dance, attempt: Attempt) -> Score {
+  guesses(dance.program.pattern, steps_of(dance.steps, attempt), attempt)
+}
+
+fn timed(steps: [Step], attempt: Attempt) -> Score { times(steps_of(steps, attempt), attempt) }
+
+fn shows_learning(dance: Dance, attempt: Attempt) -> Bool {
+  guessed(dance, attempt).is_clear() or timed(dance.steps, attempt).is_clear()
+}
+
+// How many players pass without an encore, and how many if they take it whenever it's offered.
+data Passes { without_encore: Int = 0, with_encore: Int = 0 }
+
+fn Passes.add(edit self, passes: fn(Attempt) -> Bool) {
+  is_first_enough = passes(:first)
+  if is_first_enough { @without_encore += 1 }
+  if is_first_enough or passes(:second) { @with_encore += 1 }
+}
+
+fn blind_guess(heard: [Call], edit rng: random.Rng) -> Call {
+  Call.all[(Int(heard[heard.size - 1]) + 1 + rng.below(3)) % 4]
 }
 
 test "at most 1 in 100 players who learn nothing is told otherwise" {
-  set_time_limit(120s)
-  var rng = random.new(7), fooled = 0
+  set_time_limit(240s)
+  var rng = random.new(7), fooled = Passes {}
   for seed in 0..2000 {
-    dance = evening(seed, 0, (heard, _) => {
-      Call.all[(Int(heard[heard.size - 1]) + 1 + rng.below(3)) % 4]
-    })
-
-    if shows_learning(dance) { fooled += 1 }
+    dance = evening(seed, 0, (heard, _) => blind_guess(heard, edit rng))
+    fooled.add(attempt => shows_learning(dance, attempt))
   }
 
-  expect fooled <= 20
+  expect fooled.with_encore <= 20
+}
+
+fn found_by_slips(players: Int, slip_cost: Int) -> Passes {
+  var found = Passes {}
+  for seed in 0..players {
+    dance = evening(seed, slip_cost, (heard, _) => heard[0])
+    found.add(attempt => shows_learning(dance, attempt))
+  }
+
+  found
 }
 
 test "most players who lose 60 ms at a slip are found out" {
-  set_time_limit(120s)
-  found = List.filled_by(1000, seed => shows_learning(evening(seed, 60, (heard, _) => heard[0])))
-  expect found[..100].count(it => it) > 50
-  expect found.count(it => it) > 500
+  set_time_limit(240s)
+  expect found_by_slips(100, 60).without_encore > 50
+  found = found_by_slips(1000, 60)
+  expect found.without_encore > 500 and found.with_encore >= 800
 }
 
 test "and at least 85% of those who lose 80 ms" {
-  set_time_limit(120s)
-  found = List.filled_by(1000, seed => shows_learning(evening(seed, 80, (heard, _) => heard[0])))
-  expect found[..100].count(it => it) >= 85
-  expect found.count(it => it) >= 850
+  set_time_limit(240s)
+  expect found_by_slips(100, 80).without_encore >= 85
+  found = found_by_slips(1000, 80)
+  expect found.without_encore >= 850 and found.with_encore >= 980
 }
 
-test "a player who is far slower at every slip has learned" (seed: Int) {
-  expect times(evening(seed, 6000, (heard, _) => heard[0]).steps, :first).is_clear()
+test "a player who is far slower at every slip has learned" (seed: Int, attempt: Attempt) {
+  expect timed(evening(seed, 6000, (heard, _) => heard[0]).steps, attempt).is_clear()
 }
 
-test "a player who guesses every hiccup has learned" (seed: Int) {
-  expect guessed(evening(seed, 0, (_, right) => right)).is_clear()
+test "a player who guesses every hiccup has learned" (seed: Int, attempt: Attempt) {
+  expect guessed(evening(seed, 0, (_, right) => right), attempt).is_clear()
 }
 
 test "no habit of guessing by the last call passes" (seed: Int, habit: [Call; 4]) {
-  expect guessed(evening(seed, 0, (heard, _) => habit[Int(heard[heard.size - 1])])).points <= 12
+  dance = evening(seed, 0, (heard, _) => habit[Int(heard[heard.size - 1])])
+  expect guessed(dance, :first).points <= 12 and guessed(dance, :second).points <= 24
 }
 
 test "nor does guessing the call that's overdue, going back, or carrying on across the keys" (
@@ -181,14 +211,16 @@ test "nor does guessing the call that's overdue, going back, or carrying on acro
     Call.all[(2 * Int(heard[heard.size - 1]) - Int(heard[heard.size - 2])).floor_mod(4)]
   })
 
-  for dance in [overdue, back, onward] { expect not guessed(dance).is_clear() }
+  for dance in [overdue, back, onward] {
+    for attempt in Attempt.all { expect not guessed(dance, attempt).is_clear() }
+  }
 }
 
 // Returns the hiccups of an evening. `choose` is given each one's rule, and picks which of the
 // three possible calls to guess.
 fn hiccups_of(program: Program, choose: fn(Place) -> Int) -> List<Step> {
   var steps = List<Step>()
-  for cue in cues_of(program, :first).filter(it => it.kind == :hiccup) {
+  for cue in program.cues.filter(it => it.kind == :hiccup) {
     last = program.pattern.call_at(cue.origin())
     first_key = Call.all[(Int(last) + 1 + choose(cue.origin())) % 4]
     steps.push(Step { cue, first_key, ms: 500 })
@@ -199,54 +231,78 @@ fn hiccups_of(program: Program, choose: fn(Place) -> Int) -> List<Step> {
 
 // One habit matches all eight rules, and 16 match seven. That's 1 in 386.
 test "of all 6,561 habits that go by the last two calls, just those that match seven rules pass" {
-  set_time_limit(120s)
+  set_time_limit(240s)
   program = Program(1)
   var passed = 0
   for habit in 0..6561 {
-    score = guesses(program.pattern, hiccups_of(program, rule => habit / 3.pow(rule) % 3), :first)
+    steps = hiccups_of(program, rule => habit / 3.pow(rule) % 3)
+    score = guesses(program.pattern, steps_of(steps, :first), :first)
     expect score.is_clear() == (score.points >= 21)
-    if score.is_clear() { passed += 1 }
+    if score.is_clear() {
+      passed += 1
+      continue
+    }
+
+    // The encore lets no other habit through, wherever it's left.
+    for heard in 24..=48 {
+      expect not guesses(program.pattern, steps[..heard], :second).is_clear()
+    }
   }
 
   expect passed == 17
 }
 
+// Returns the hiccups of a player who keeps to a random habit this much of the time.
+fn habitual(program: Program, seed: Int, percent: Int) -> List<Step> {
+  var rng = random.stream(seed, 1)
+  habit = List.filled_by(8, _ => rng.below(3))
+  hiccups_of(program, rule => if rng.below(100) < percent { habit[rule] } else { rng.below(3) })
+}
+
 test "a habit that's kept to only some of the time passes at most 1 time in 200" {
-  set_time_limit(120s)
+  set_time_limit(240s)
   percent = each(25, 50, 75)
-  var fooled = 0
+  var fooled = Passes {}
   for seed in 0..4000 {
-    var rng = random.stream(seed, 1)
     program = Program(seed)
-    habit = List.filled_by(8, _ => rng.below(3))
-    steps =
-      hiccups_of(program, rule => if rng.below(100) < percent { habit[rule] } else { rng.below(3) })
-    if guesses(program.pattern, steps, :first).is_clear() { fooled += 1 }
+    steps = habitual(program, seed, percent)
+    fooled.add(attempt => guesses(program.pattern, steps_of(steps, attempt), attempt).is_clear())
   }
 
-  expect fooled <= 20
+  expect fooled.with_encore <= 20
+}
+
+fn found_by_guesses(known_of_four: Int) -> Passes {
+  var rng = random.new(7), found = Passes {}
+  for seed in 0..1000 {
+    dance = evening(seed, 0, (heard, right) => {
+      blind = blind_guess(heard, edit rng)
+      if rng.below(4) < known_of_four { right } else { blind }
+    })
+
+    found.add(attempt => guessed(dance, attempt).is_clear())
+  }
+
+  found
 }
 
 test "most players who know three answers in four are found out by their guesses" {
-  set_time_limit(120s)
-  var rng = random.new(7), found = 0
-  for seed in 0..1000 {
-    dance = evening(seed, 0, (heard, right) => {
-      blind = Call.all[(Int(heard[heard.size - 1]) + 1 + rng.below(3)) % 4]
-      if rng.below(4) < 3 { right } else { blind }
-    })
+  set_time_limit(240s)
+  found = found_by_guesses(3)
+  expect found.without_encore >= 850 and found.with_encore >= 980
+}
 
-    if guessed(dance).is_clear() { found += 1 }
-  }
-
-  expect found >= 850
+test "and with the encore, so are most who know half of them" {
+  set_time_limit(240s)
+  found = found_by_guesses(2)
+  expect found.without_encore >= 450 and found.with_encore >= 700
 }
 
 // Returns the evening of a player who learned nothing. `ms` is given how far into its round a call
 // is, and each time has up to `noise` ms more.
 fn drifting(seed: Int, noise: Int, ms: fn(Int) -> Int) -> List<Step> {
   var steps = List<Step>(), rng = random.stream(seed, 1)
-  for round in cues_of(Program(seed), :first).chunks_by(cue => cue.round) {
+  for round in Program(seed).cues.chunks_by(cue => cue.round) {
     for at, cue in round {
       steps.push(Step { cue, first_key: cue.call, ms: ms(at) + rng.below(noise + 1) })
     }
@@ -277,22 +333,27 @@ fn drifted(seed: Int, drift: Drift) -> List<Step> {
   }
 }
 
+fn passes_by_times(players: Int, steps_for: fn(Int) -> List<Step>) -> Passes {
+  var passes = Passes {}
+  for seed in 0..players {
+    steps = steps_for(seed)
+    passes.add(attempt => timed(steps, attempt).is_clear())
+  }
+
+  passes
+}
+
 test "a change of pace within each round passes for learning at most 1 time in 200" {
   set_time_limit(240s)
   drift = each(Drift.all)
-  var fooled = 0
-  for seed in 0..1000 {
-    if times(drifted(seed, drift), :first).is_clear() { fooled += 1 }
-  }
-
-  expect fooled <= 5
+  expect passes_by_times(1000, seed => drifted(seed, drift)).with_encore <= 5
 }
 
 // Returns the evening of a player who learned nothing, and is `gain` ms quicker on whichever call
 // has gone longest unheard. Each time has up to `noise` ms more.
 fn expectant(seed: Int, gain: Int, noise: Int) -> List<Step> {
   var steps = List<Step>(), heard = List<Call>(), rng = random.stream(seed, 1)
-  for cue in cues_of(Program(seed), :first) {
+  for cue in Program(seed).cues {
     ms = if cue.call == overdue_call(heard) { 600 - gain } else { 600 }
     steps.push(Step { cue, first_key: cue.call, ms: ms + rng.below(noise + 1) })
     heard.push(cue.call)
@@ -302,19 +363,50 @@ fn expectant(seed: Int, gain: Int, noise: Int) -> List<Step> {
 }
 
 test "being 80 ms quicker on the overdue call passes for learning at most 1 time in 200" {
-  set_time_limit(120s)
-  fooled =
-    List.filled_by(1000, seed => times(expectant(seed, 80, 150), :first).is_clear()).count(it => it)
-  expect fooled <= 5
+  set_time_limit(240s)
+  expect passes_by_times(1000, seed => expectant(seed, 80, 150)).with_encore <= 5
 }
 
 test "nor does any other gain on the overdue call, with steady hands or shaky ones" {
-  set_time_limit(120s)
+  set_time_limit(240s)
   gain = each(-100, 25, 100, 400)
   noise = each(30, 200)
+  expect passes_by_times(1000, seed => expectant(seed, gain, noise)).with_encore <= 5
+}
+
+// The players in these two leave the encore at the first moment when it would pass them.
+
+test "leaving the encore after lucky guesses passes at most 1 time in 200, with both tries" {
+  set_time_limit(240s)
+  percent = each(0, 25, 50, 75)
+  var fooled = 0
+  for seed in 0..4000 {
+    program = Program(seed)
+    steps = habitual(program, seed, percent)
+    if guesses(program.pattern, steps[..24], :first).is_clear()
+        or List
+          .filled_by(24, at => at + 25)
+          .any(heard => guesses(program.pattern, steps[..heard], :second).is_clear()) {
+      fooled += 1
+    }
+  }
+
+  expect fooled <= 20
+}
+
+// Noise this large leaves no dead heats, which would count for luck.
+test "and so does leaving it after a slow slip" {
+  set_time_limit(240s)
   var fooled = 0
   for seed in 0..1000 {
-    if times(expectant(seed, gain, noise), :first).is_clear() { fooled += 1 }
+    steps = expectant(seed, 2000, 3000)
+    exits = List
+      .filled_by(steps.size, at => at)
+      .filter(at => steps[at].cue.kind == :slip and steps[at].cue.round > 4)
+    if timed(steps, :first).is_clear()
+        or exits.any(at => times(steps[..at + 1], :second).is_clear()) {
+      fooled += 1
+    }
   }
 
   expect fooled <= 5
@@ -333,28 +425,31 @@ test "a habit that nearly fits two of the twenty rings passes on just those" {
         else panic("it has every pair")
     })
 
-    if guessed(dance).is_clear() { passed.add(dance.program.pattern) }
+    if Attempt.all.any(attempt => guessed(dance, attempt).is_clear()) {
+      passed.add(dance.program.pattern)
+    }
   }
 
   expect passed.size == 2
 }
 
-test "quirks of up to 100 ms on each run of three keys pass at most 1 time in 200" {
-  set_time_limit(120s)
-  var fooled = 0
-  for seed in 0..2000 {
-    var rng = random.stream(seed, 2)
-    quirks = List.filled_by(64, _ => rng.below(101))
-    var steps = evening(seed, 0, (_, right) => right).steps.list()
-    for at in 2..steps.size {
-      run = Int(steps[at - 2].cue.call) * 16
-        + Int(steps[at - 1].cue.call) * 4
-        + Int(steps[at].cue.call)
-      steps[at].ms = steps[at].ms.map(ms => ms + quirks[run])
-    }
-
-    if times(steps, :first).is_clear() { fooled += 1 }
+// Returns the evening of a player who has a random quirk of up to `most` ms on each run of three
+// keys.
+fn quirky(seed: Int, most: Int) -> List<Step> {
+  var rng = random.stream(seed, 2)
+  quirks = List.filled_by(64, _ => rng.below(most + 1))
+  var steps = evening(seed, 0, (_, right) => right).steps.list()
+  for at in 2..steps.size {
+    run = Int(steps[at - 2].cue.call) * 16
+      + Int(steps[at - 1].cue.call) * 4
+      + Int(steps[at].cue.call)
+    steps[at].ms = steps[at].ms.map(ms => ms + quirks[run])
   }
 
-  expect fooled <= 10
+  steps
+}
+
+test "quirks of up to 100 ms on each run of three keys pass at most 1 time in 200" {
+  set_time_limit(240s)
+  expect passes_by_times(2000, seed => quirky(seed, 100)).with_encore <= 10
 }
