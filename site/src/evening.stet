@@ -16,7 +16,14 @@ const lead_in = 1200ms
 
 // Each case of the dance has the round that it's in, or that it follows. `offering` is a rest at
 // which Jeb offers the encore.
-pub type Scene = welcome | dancing(Int) | paused(Int) | resting(Int) | offering(Int) | asking | ending(Findings)
+pub type Scene =
+  | welcome
+  | dancing(Int)
+  | paused(Int)
+  | resting(Int)
+  | offering(Int)
+  | asking
+  | ending(Findings)
 
 pub var scene = Scene.welcome
 pub var dance = new_dance()
@@ -56,7 +63,8 @@ action call_after(delay: Duration) {
 fn rest(round: Int) {
   if encore.is_offered(@dance) {
     @scene = :offering(round)
-    @line = :chatter("The fiddler's still warm! Care for three more rounds? It's about four minutes.")
+    @line =
+      :chatter("The fiddler's still warm! Care for three more rounds? It's about four minutes.")
   } else {
     @scene = :resting(round)
     @line = :chatter(banter(round))

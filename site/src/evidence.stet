@@ -34,13 +34,28 @@ pub fn Score.chance(self) -> F64 {
 
 // Anyone can tell that a call never comes twice running, so luck gets one guess in three. The bar
 // is always that of a whole try, or someone could pass by leaving after a lucky start.
-const guessing_lucks =
-  Attempt.all.map(attempt => Luck.of_dice(List.filled(hiccup_count(attempt), [0, 0, 1])))
+type Guessing { attempt: Attempt, luck: Luck, bar: Int }
+  claim are_blind_guesses(@luck.dice, @attempt)
+  claim every points: Int {
+    is_long_shot(@luck.dice, points, @attempt) == (points >= @bar)
+  }
 
-fn guessing_luck(attempt: Attempt) -> read Luck { guessing_lucks[Int(attempt)] }
+fn Guessing.new(attempt: Attempt) -> Guessing {
+  blind_luck = Luck.of_dice(List.filled(hiccup_count(attempt), [0, 0, 1]))
+  Guessing { attempt, bar: blind_luck.bar(attempt), luck: blind_luck }
+}
+
+const first_guessing = Guessing(:first)
+const second_guessing = Guessing(:second)
+
+fn guessing(attempt: Attempt) -> read Guessing {
+  claim result.attempt == attempt and result.bar == guesses_needed(attempt)
+
+  if attempt == :first { first_guessing } else { second_guessing }
+}
 
 // It takes this many right guesses to beat that luck.
-pub fn usual_bar(attempt: Attempt) -> Int { guessing_luck(attempt).bar(attempt) }
+pub fn usual_bar(attempt: Attempt) -> Int { guessing(attempt).bar }
 
 // The hiccups ask the same eight rules in each round, so someone who always answers a rule the same
 // way needs to be lucky only eight times. Here their guesses stay as they were, and luck picks
@@ -92,14 +107,7 @@ pub proof fn it_takes_the_usual_bar(dice: [Die], points: Int, attempt: Attempt) 
   require are_blind_guesses(dice, attempt)
   claim is_long_shot(dice, points, attempt) == (points >= guesses_needed(attempt))
 
-  prove identical(dice, guessing_luck(attempt).dice)
-  prove guessing_luck(:first).is_beaten_by(15, :first)
-    and not guessing_luck(:first).is_beaten_by(14, :first)
-  prove guessing_luck(:second).is_beaten_by(27, :second)
-    and not guessing_luck(:second).is_beaten_by(26, :second)
-
-  luck.a_higher_score_is_no_likelier(dice, guesses_needed(attempt), points, attempt)
-  luck.a_higher_score_is_no_likelier(dice, points, guesses_needed(attempt) - 1, attempt)
+  prove identical(dice, guessing(attempt).luck.dice)
 }
 
 // The guesses have to beat both kinds of luck, so they're set beside the one with the higher bar.
@@ -124,7 +132,7 @@ pub fn guesses(secret: Pattern, steps: [Step], attempt: Attempt) -> Score {
     if step.is_right() { points += 1 }
   }
 
-  blind_luck = guessing_luck(attempt)
+  blind_luck = guessing(attempt).luck
   prove every score: Int {
     is_long_shot(blind_luck.dice, score, attempt) == (score >= guesses_needed(attempt))
   } by {

@@ -63,6 +63,9 @@ pub fn Findings.new(dance: Dance, belief: Belief) -> Findings {
   claim evidence.are_blind_guesses(result.guesses.luck.dice, dance.attempt)
     or result.guesses.luck.dice == evidence.habit_dice(dance.program.pattern, dance.steps)
 
+  claim result.guesses.attempt == dance.attempt and result.times.attempt == dance.attempt
+  claim (result.first_try is none) == (dance.attempt == :first)
+
   // What the player said is kept as they said it.
   claim result.impression == belief.impression
   claim result.rules_named() == places.count(

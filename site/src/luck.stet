@@ -65,7 +65,12 @@ pub fn Luck.of_dice(dice: [Die]) -> Luck {
       }
 
       var count = Integer.from_int(0)
-      for face in die { count = count.add(count_at(counts, score - face)) }
+      for rolled, face in die {
+        invariant count.value() == die[..rolled].sum(it => counted(counts, score - it))
+
+        count = count.add(count_at(counts, score - face))
+      }
+
       proof one_more_die(dice[..at + 1], counts, score)
       next.push(count)
     }
@@ -103,6 +108,13 @@ pub proof fn a_higher_score_is_no_likelier(dice: [Die], low: Int, high: Int, att
   claim if low <= high and is_long_shot(dice, low, attempt) { is_long_shot(dice, high, attempt) }
 
   fewer_reach_more(dice, low, high)
+}
+
+// Taking the encore never makes a score count that wouldn't have, against the same luck.
+pub proof fn the_second_try_is_no_easier(dice: [Die], score: Int) {
+  claim if is_long_shot(dice, score, :second) { is_long_shot(dice, score, :first) }
+
+  fewer_reach_more(dice, score, score)
 }
 
 // On plain dice, at least half of the rolls reach half of the highest score.

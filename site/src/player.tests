@@ -141,7 +141,10 @@ pub fn Player.follow(edit self, planned: [Text]) {
 pub fn after_plans(planned: [Text], last_round: Int = 4) -> Player {
   var player = start()
   for round in 1..=last_round {
-    if round > 1 { player.go(if round == 5 { "Dance the encore" } else { "Start round {round}" }) }
+    if round > 1 {
+      player.go(if round == 5 { "Dance the encore" } else { "Start round {round}" })
+    }
+
     while player.tab.is_visible("Pause") { player.follow(planned) }
   }
 

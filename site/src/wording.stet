@@ -62,7 +62,8 @@ pub fn slip_cost(pace: Pace) -> Text {
 // Someone who paused on every slip has no races, however long they stayed.
 pub fn why_no_times(findings: Findings) -> Str {
   // The call that a player leaves on has no time either, so the last one says nothing of pauses.
-  first_paused = findings.steps.find_where(step => step.cue.round >= first_judged_round and step.ms is none)
+  first_paused =
+    findings.steps.find_where(step => step.cue.round >= first_judged_round and step.ms is none)
   if first_paused is some(at) and at < findings.steps.size - 1 {
     "There were no times to compare. A call that you paused on isn't timed."
   } else {
