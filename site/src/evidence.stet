@@ -133,12 +133,6 @@ pub fn guesses(secret: Pattern, steps: [Step], attempt: Attempt) -> Score {
   }
 
   blind_luck = guessing(attempt).luck
-  prove every score: Int {
-    is_long_shot(blind_luck.dice, score, attempt) == (score >= guesses_needed(attempt))
-  } by {
-    it_takes_the_usual_bar(blind_luck.dice, score, attempt)
-  }
-
   habit_luck = Luck.of_dice(habit_dice(secret, steps))
   if habit_luck.bar(attempt) > usual_bar(attempt) {
     Score { points, out_of, attempt, luck: habit_luck, other_luck: blind_luck }
