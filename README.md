@@ -1,6 +1,6 @@
 # Your Feet Already Know
 
-A five-minute square dance for four fingers. Jeb calls a move, you press its key, and eight little dancers do the figure. **Play it before you read on,** since the rest of this page gives the ending away.
+A five-minute square dance for four fingers, sometimes with a four-minute encore. Jeb calls a move, you press its key, and eight little dancers do the figure. **Play it before you read on,** since the rest of this page gives the ending away.
 
     stet run --watch    # serves it at http://127.0.0.1:8080
     stet test           # checks the code and runs its tests
@@ -16,17 +16,17 @@ The owner has settled these three.
 
 1. **The times allow for any gain on an overdue call,** since a false claim is worse than a miss. So they miss many who lose only a little time at a slip. Without the allowance, up to 4% of those who only expect the overdue call would pass.
 2. **There are 20 rings.** Someone who comes with a fixed habit of guessing passes whenever it fits seven of Jeb's eight rules. About 5% of such habits fit some ring, and pass on 1 night in 20, or at worst on 2.
-3. **There's no allowance for a knack for runs of three keys.** Races match only the last two, so fingers that happen to suit Jeb's rules can pass for learning.
+3. **There's no allowance for a knack for runs of three keys.** Races match only the last two, so fingers that happen to suit Jeb's rules can pass for learning. With random quirks of up to 150 ms, about 0.6% pass without an encore, and 0.8% with it.
 
 The ending states the last two as exceptions to its 1 night in 100.
 
 ## How it works
 
-Jeb goes round a secret ring of eight calls, one of 20 such rings. Each call is on it twice, so it takes the last two calls to tell the next. Those are his eight rules. There are four rounds, of some 300 calls in all. In each round he *slips* once on each rule, and after the first round he also *hiccups* once on each.
+Jeb goes round a secret ring of eight calls, one of 20 such rings. Each call is on it twice, so it takes the last two calls to tell the next. Those are his eight rules. There are four rounds, of some 300 calls in all, and an encore adds three more. In each round he *slips* once on each rule, and after the first round he also *hiccups* once on each.
 
 The ending asks what you noticed, shows the ring, and looks for two signs that you learned it.
 
-- **Guesses.** A call never comes twice running, so luck gets one hiccup in three. It takes 15 of the 24 to beat that, even if you leave early. But each rule is asked three times, so one lucky habit can score three. Your score also has to beat what your own guesses would get if each rule's answer were drawn at random. That raises the bar to 19 for someone who always answers a rule the same way.
+- **Guesses.** A call never comes twice running, so luck gets one hiccup in three. Without an encore, it takes 15 of the 24 to beat that, even if you leave early. But each rule is asked three times, so one lucky habit can score three. Your score also has to beat what your own guesses would get if each rule's answer were drawn at random. That raises the bar to 19 for someone who always answers a rule the same way.
 - **Times.** Slips after the first round are raced against the ordinary calls of their round that took the same key after the same key. Slips tend to come early, so races are left out until the slip comes first in exactly half of each round's. The score is the number of races in which you were over 5 ms slower on the slip. Times run until the right key, and leave out paused calls and the two after a slip, a hiccup or a rest. People expect the *overdue* call, which has gone longest unheard, and four of the rules give it against two of the slips. So your score also has to beat a luck that gives a race to the overdue call whenever just one of its two is.
 
 What you say that you noticed changes how learning is described, and never whether it's claimed. If you name six rules or more and beat luck on neither score, the ending says how many you named, and that your guesses and times could still be luck.
@@ -46,7 +46,7 @@ The encore counts as taken from the click, so its bar holds even if you leave be
 
 ## The rules, and how each is kept
 
-The proofs are about the calls, the record and the verdict. They stop at the screen, and say nothing about a call that panics or never ends. That an evening gets written, and that any way of dancing it gets an ending, are only tested. The counts of luck's rolls are checked for overflow at run time.
+The proofs are about the calls, the record and the verdict. They stop at the screen, and say nothing about a call that panics or never ends. They cover all seven rounds. That an evening gets written, and that any way of dancing it gets an ending, are only tested.
 
 **Every ordinary call follows the hidden rules, and every exception is recorded.**
 - Proved: from the third call on, a call breaks the rules exactly when it's marked as a slip. The rules never disagree, and no call comes twice running.
@@ -58,31 +58,38 @@ The proofs are about the calls, the record and the verdict. They stop at the scr
 - Proved: each call is on the ring exactly twice, and each round has the four calls exactly equally often, slips included. Whenever you leave, no call's count is more than six ahead of another's.
 - Proved: each rule has one slip in each round, and one hiccup in each round but the first.
 
+**The encore is offered once, to those who fell short.**
+- Proved: the rule offers it just when round 4 is finished, you haven't left or taken it, and the four-round ending would claim no learning. Accepting does nothing at any other time, and no call of rounds 5 to 7 is recorded unless the dance was extended.
+- Only tested: that the page follows that rule, that nothing on the screen gives the secret away before the dancing is over, and that the cards give what the scores stood at after four rounds.
+
 **Learning is claimed only when the results clearly exceed guessing.**
-- Proved: the verdict is one of learning exactly when one of the two scores is a long shot. That means that at most 1 in 200 of the rolls of luck's dice reach it, by an exact count.
-- Proved: the score for guesses is the number of hiccups at which your first key was right. It counts just when it's a long shot both for 24 guesses at one in three, which takes 15, and for your own guesses against eight random answers. A habit of guessing by the last call alone matches at most four of the eight rules.
+- Proved: the verdict is one of learning exactly when one of the two scores is a long shot. That means that at most 1 in 250 of the rolls of luck's dice reach it, by an exact count, or 1 in 1,000 once the encore is taken. Over two tries and two scores, those add up to 1 in 100.
+- Proved: the score for guesses is the number of hiccups at which your first key was right. It counts just when it's a long shot both for 24 guesses at one in three, which takes 15 (with the encore, 27 of 48), and for your own guesses against eight random answers. A habit of guessing by the last call alone matches at most four of the eight rules.
 - Proved: the races are as described above, none is run twice, and no more are left out than it takes to even them. The score for times is counted from the recorded times, and luck's dice give a slip the same chance of each position among its rivals. It counts just when it's a long shot both for those dice and for the ones that favor the overdue call.
 - Proved: times that only fall through each round, or only rise, never count as learning. Nor do times that lose a race only where the ordinary call alone was overdue. Which calls are overdue is only tested.
 - Proved: the time that a slip is said to cost is a middling one. At most half of the races had a larger gap, and at most half a smaller one.
 - Proved: a verdict of learning says that you caught him just if you named six rules. Otherwise it goes by what you said: that you noticed nothing, had a hunch or were sure.
 - Only tested: which races are left out, by a function that's given no times. So are the ending's words, odds, typical ordinary times and charts.
-- Only tested: that luck's dice are a fair picture of a person who learns nothing. These made-up players go through whole evenings:
+- Only tested: that luck's dice are a fair picture of a person who learns nothing, whenever they choose to leave. These made-up players go through whole evenings:
 
-| Players | Told that they learned | The test allows |
-|-|-|-|
-| Uneven fingers, practice and blind guesses | 2 of 2,000 | at most 20 |
-| Seven noisy ways of speeding up or tiring within each round, by their times | 0 or 1 of 1,000 each | at most 5 |
-| Nine ways of being quicker or slower on the overdue call, by their times | 0 or 1 of 1,000 each | at most 5 |
-| Quirks of up to 100 ms on each run of three keys, by their times | 7 of 2,000 | at most 10 |
-| Every fixed habit of guessing by the last two calls, by their guesses | 17 of 6,561 | just those |
-| Such a habit, kept to a quarter, half or three quarters of the time, by their guesses | 0.1% to 0.4% | at most 0.5% |
-| Losing 60 ms at a slip | 596 of 1,000 | over 500 |
-| Losing 80 ms at a slip | 938 of 1,000 | at least 850 |
-| Knowing three answers in four | 98% | at least 85% |
+| Players | Told that they learned, without an encore | Taking it whenever it's offered | The test allows |
+|-|-|-|-|
+| Uneven fingers, practice and blind guesses | 1 of 2,000 | 1 | at most 20 |
+| Seven noisy ways of speeding up or tiring within each round, by their times | 0 of 1,000 each | 0 | at most 5 |
+| Nine ways of being quicker or slower on the overdue call, by their times | 0 or 1 of 1,000 each | 0 or 1 | at most 5 |
+| Quirks of up to 100 ms on each run of three keys, by their times | 6 of 2,000 | 7 | at most 10 |
+| Every fixed habit of guessing by the last two calls, by their guesses | 17 of 6,561 | 17, wherever they leave it | just those |
+| Such a habit, kept to a quarter, half or three quarters of the time, by their guesses | 3 to 9 of 4,000 | 4 to 12 | at most 20 |
+| Losing 60 ms at a slip | 568 of 1,000 | 841 | over 500, and at least 800 |
+| Losing 80 ms at a slip | 926 of 1,000 | 994 | at least 850, and 980 |
+| Knowing half the answers, by their guesses | 503 of 1,000 | 746 | at least 450, and 700 |
+| Knowing three answers in four, by their guesses | 961 of 1,000 | 998 | at least 850, and 980 |
 
-The odds are taken over all habits, and the questions above say who passes more often. Three likely habits that look back past the last call are tested, and don't pass.
+Leaving the encore partway never lowers the 27, but the other bars are worked out from what was danced. So two more tests have players leave at the moment that suits them best. With both tries, 4 to 12 of 4,000 blind or part-habit guessers pass if they can leave after any guess. Of 1,000 who only expect the overdue call, 1 passes if they can leave after any slip.
 
-It hasn't been tried on real people, so how many of them show learning in five minutes isn't known. The tests run the sound's code, but nobody has listened to it. The compiler checks that the page never uses the browser's storage.
+The odds are taken over all habits, and the limits above say who passes more often. Three likely habits that look back past the last call are tested, and don't pass.
+
+It hasn't been tried on real people, so how many of them show learning in one evening isn't known. The tests run the sound's code, but nobody has listened to it. The compiler checks that the page never uses the browser's storage.
 
 ## The code
 
@@ -90,7 +97,7 @@ It's all in site/src.
 
 | Part | Files |
 |-|-|
-| The rules, with no vars or views | calls, pattern, program, dance, luck, races, evidence, findings |
+| The rules, with no vars or views | calls, pattern, attempts, program, dance, luck, races, evidence, findings, encore |
 | The lemmas behind their proofs | proofs/ |
 | The state, and the sound | evening, band |
 | The dance floor | app, hall, pads, caller, barn, dancers, figures, marks |
