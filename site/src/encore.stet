@@ -1,5 +1,4 @@
 // Decides who gets a second try.
-import ./attempts { Attempt }
 import ./dance { Dance }
 import ./evidence
 import ./findings { Belief, Findings }
@@ -18,7 +17,7 @@ pub fn is_offered(dance: Dance) -> Bool {
 
 pub fn accept(edit dance: Dance) {
   claim if is_offered(old dance) returns was_offered {
-    dance.attempt == if was_offered { Attempt.second } else { old dance.attempt }
+    if was_offered { dance.attempt == :second } else { identical(dance, old dance) }
   }
 
   claim dance.program == old dance.program and dance.steps == old dance.steps

@@ -154,6 +154,7 @@ fn write_round(pattern: Pattern, round: Int, start: Place, edit rng: random.Rng)
   var pending = surprises_of(round)
   spec unshuffled = pending
   rng.shuffle(edit pending)
+
   // Shuffling loses no surprise, and adds none.
   proof order_is_no_matter(draft.cues, round, unshuffled, pending)
   longest_lull = if round < first_judged_round { 7 } else { 2 }
