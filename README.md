@@ -44,6 +44,16 @@ A second try mustn't make luck's job easier, so each score's 1 night in 200 is s
 
 The encore counts as taken from the click, so its bar holds even if you leave before its first call. Both tries make all the allowances above. After an encore, the ending takes in every round that you danced, and each score's card also says what it stood at after four. "Dance again" starts an ordinary evening of four rounds.
 
+### Brushes
+
+A *brush* is one wrong key that's followed by the right one within 80 ms, and it's forgiven. Exactly 80 ms is a brush, and times are counted in whole milliseconds. It's the same for letters, arrows and pads, in any mix, and in every round. The player is told of none of this.
+
+- A brush makes no stumbling sound, dims no pad and never takes the streak off the screen. At the rests and in the ending, it's as if only the right key had been pressed. The time still runs from the call to the right key.
+- If the 80 ms pass with no right key, it's a stumble, and that's when it's heard and shown.
+- A second wrong key makes it a stumble at once, even if it's the same key again. So does a pause. The stumble is heard once, and the first wrong key is the one that's recorded. Any further wrong key at that call is heard and shown at once.
+- A wrong key just after the right one is ignored, like any key between calls.
+- **A guess is never a brush.** At a hiccup the first key is the guess, however soon the right one follows. Otherwise two keys at once would be right two times in three, and blind guessing would pass for learning. A wrong guess is that call's one wrong key, so another after it is a stumble at once.
+
 ## The rules, and how each is kept
 
 The proofs are about the calls, the record and the verdict. They stop at the screen, and say nothing about a call that panics or never ends. They cover all seven rounds. That an evening gets written, and that any way of dancing it gets an ending, are only tested.
