@@ -1,9 +1,12 @@
 import widgets/dialog
+import ./band { Speaker, WebAudio }
 import ./calls
 import ./ending { Ending }
 import ./evening
 import ./hall { Hall }
 import ./questions { Questions }
+
+with Speaker = WebAudio {}
 
 // Nothing about the player is saved, by any handler.
 claim never uses Storage

@@ -32,16 +32,16 @@ pub fn cheer() {
   for i, note in [587.33, 784.0, 987.77, 1174.66] { pluck(note, 0.15 + 0.07 * F64(i), 0.08) }
 }
 
-pub fn stumble() {
-  play(Note { from: 140.0, to: 60.0, seconds: 0.14, volume: 0.35 })
-}
+pub const thud = Note { from: 140.0, to: 60.0, seconds: 0.14, volume: 0.35 }
+
+pub fn stumble() { play(thud) }
 
 pub fn hiccup() {
   play(Note { from: 280.0, to: 1500.0, seconds: 0.16, volume: 0.5 })
 }
 
 // A note slides from one frequency to another as it dies away.
-data Note {
+pub data Note {
   from: F64,
   to: F64,
   seconds: F64,
@@ -55,7 +55,21 @@ fn pluck(frequency: F64, delay: F64, volume: F64) {
 }
 
 fn play(note: Note) {
-  if @is_muted { return }
+  if not @is_muted { Speaker.play(note) }
+}
+
+// This is a port so that a test can listen.
+pub port Speaker {
+  play(note: Note)
+}
+
+pub data WebAudio {}
+
+pub WebAudio is Speaker {
+  fn play(self, note: Note) { synthesize(note) }
+}
+
+fn synthesize(note: Note) {
   if @audio is none and window.supports("AudioContext") { @audio = AudioContext() }
   context = @audio else return
   start = context.current_time + note.delay
