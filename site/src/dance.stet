@@ -3,9 +3,12 @@ import ./attempts { Attempt }
 import ./calls { Call }
 import ./program { Cue, Program }
 
-// `first_key` is the guess, if the cue was a hiccup. It's none if the player left without pressing
-// one. `ms` runs from the call to the right key, so a stumble costs time. It's none if a pause got
-// in the way.
+// A brush is one wrong key that's followed by the right one within this time. It's forgiven.
+pub const brush_ms = 80
+
+// `first_key` leaves out a brush, and is the guess if the cue was a hiccup. It's none if the player
+// left without pressing one. `ms` runs from the call to the right key, so a stumble costs time.
+// It's none if a pause got in the way.
 pub data Step { cue: Cue, first_key: Call?, ms: Int? }
 
 pub fn Step.is_guess(self) -> Bool { @cue.kind == :hiccup and @first_key is not none }
@@ -16,7 +19,9 @@ pub type Dance {
   pub readonly program: Program,
   pub readonly steps: List<Step> = [],
   // The first key that was pressed for the current cue, if that one was wrong.
-  pub readonly stumble: Call? = none,
+  pub readonly wrong_key: Call? = none,
+  // When that key was pressed, in ms from the call, for as long as it may yet be a brush.
+  in_doubt_since: Int? = none,
   // This is the second from the moment that the encore is taken, even if none of it is danced.
   pub readonly attempt: Attempt = :first,
   pub readonly has_left: Bool = false,
@@ -28,10 +33,16 @@ pub type Dance {
   claim every i in 0..@steps.size { @steps[i].cue == @program.cues[i] }
   // None of the encore is danced unless it was taken.
   claim every step in @steps { step.cue.round <= @attempt.last_round }
+  // A guess is never in doubt, or two keys at once would be two guesses.
+  claim if @in_doubt_since is not none {
+    @wrong_key is not none
+      and @steps.size < @program.cues.size
+      and @program.cues[@steps.size].kind != :hiccup
+  }
 
 pub fn Dance.new(take program: Program) -> Dance {
   claim result.program == program and result.steps.is_empty()
-  claim result.stumble is none and not result.was_called and not result.was_paused
+  claim result.wrong_key is none and not result.was_called and not result.was_paused
   claim result.attempt == :first and not result.has_left
 
   Dance { program }
@@ -64,11 +75,11 @@ pub fn Dance.extend(edit self) {
 // Returns the call as the player may see it. A hiccup hides it until they've guessed.
 pub fn Dance.audible_call(self) -> Call? {
   claim if @cue() is some(cue) {
-    result == if cue.kind == :hiccup and @stumble is none { none } else { some(cue.call) }
+    result == if cue.kind == :hiccup and @wrong_key is none { none } else { some(cue.call) }
   }
 
   cue = try @cue()
-  if cue.kind == :hiccup and @stumble is none { return none }
+  if cue.kind == :hiccup and @wrong_key is none { return none }
   cue.call
 }
 
@@ -79,6 +90,16 @@ pub fn Dance.call(edit self) {
   @was_called = true
 }
 
+// Whether a wrong key has been pressed that isn't yet known to be a brush or a stumble.
+pub fn Dance.is_in_doubt(self) -> Bool { @in_doubt_since is not none }
+
+// Notes that the time for a brush has run out.
+pub fn Dance.end_doubt(edit self) {
+  claim identical(self, Dance { ..old self, in_doubt_since: none })
+
+  @in_doubt_since = none
+}
+
 // Answers the current cue, `ms` after it was called. Only the right key moves the dance on.
 pub fn Dance.press(edit self, key: Call, ms: Int) -> Bool {
   claim result == ((old @cue()) is some(cue) and cue.call == key)
@@ -86,10 +107,29 @@ pub fn Dance.press(edit self, key: Call, ms: Int) -> Bool {
   claim every i in 0..old @steps.size { @steps[i] == (old @steps)[i] }
   claim @program == old @program and @attempt == old @attempt and @has_left == old @has_left
 
-  // The first key is the one that's recorded, whatever is pressed after it.
-  claim if result { @steps[@steps.size - 1].first_key == (old @stumble else key) }
-  claim if result { @stumble is none }
-  claim if not result and (old @cue()) is not none { @stumble == some(old @stumble else key) }
+  // The first key is the one that's recorded, unless it was a brush.
+  spec was_brush = (old @in_doubt_since) is some(since) and ms - since <= 80
+  claim if result {
+    @steps[@steps.size - 1].first_key == if was_brush { key } else { old @wrong_key else key }
+  }
+
+  claim if result { @wrong_key is none }
+  claim if not result and (old @cue()) is not none { @wrong_key == some(old @wrong_key else key) }
+
+  // Only a call's first wrong key can be a brush.
+  claim if (old @cue()) is some(cue) {
+    @in_doubt_since
+      == if not result and (old @wrong_key) is none and cue.kind != :hiccup {
+        some(ms)
+      } else {
+        none
+      }
+  }
+
+  // Nobody gets a second guess, however quick they are.
+  claim if result and @steps[@steps.size - 1].cue.kind == :hiccup {
+    @steps[@steps.size - 1].first_key == (old @wrong_key else key)
+  }
 
   // The time is the one that was given with the right key, unless the call was paused.
   claim if result {
@@ -101,12 +141,14 @@ pub fn Dance.press(edit self, key: Call, ms: Int) -> Bool {
   claim @was_called == (old @was_called and not result)
 
   cue = @cue() else return false
-  first_key = @stumble else key
   if key != cue.call {
-    @stumble = first_key
+    @in_doubt_since = if @wrong_key is none and cue.kind != :hiccup { ms } else { none }
+    @wrong_key = @wrong_key else key
     return false
   }
 
+  is_brush = @in_doubt_since is some(since) and ms - since <= brush_ms
+  first_key = if is_brush { key } else { @wrong_key else key }
   @record(Step { cue, first_key, ms: if @was_paused { none } else { ms } })
   true
 }
@@ -116,34 +158,36 @@ pub fn Dance.leave(edit self) {
   claim @steps.size == old @steps.size + Int(old @was_called and (old @cue()) is not none)
   claim every i in 0..old @steps.size { @steps[i] == (old @steps)[i] }
   claim every step in @steps[old @steps.size..] {
-    step.first_key == old @stumble and step.ms is none
+    step.first_key == old @wrong_key and step.ms is none
   }
 
   claim @program == old @program and @attempt == old @attempt and @has_left
 
   @has_left = true
-  if @was_called and @cue() is some(cue) { @record(Step { cue, first_key: @stumble, ms: none }) }
+  if @was_called and @cue() is some(cue) { @record(Step { cue, first_key: @wrong_key, ms: none }) }
 }
 
 fn Dance.record(edit self, step: Step) {
   proved require @cue() == step.cue
 
   @steps.push(step)
-  @stumble = none
+  @wrong_key = none
+  @in_doubt_since = none
   @was_called = false
   @was_paused = false
 }
 
 pub fn Dance.pause(edit self) {
-  // The call is marked and nothing else changes, so a pause can't buy a second guess.
-  claim identical(self, Dance { ..old self, was_paused: true })
+  // The call is marked and a wrong key stands, so a pause can't buy a second guess or a brush.
+  claim identical(self, Dance { ..old self, was_paused: true, in_doubt_since: none })
 
   @was_paused = true
+  @in_doubt_since = none
 }
 
 // Counts the calls in a row that were answered with no stumble. A wrong guess doesn't end a streak.
 pub fn Dance.streak(self) -> Int {
-  if @stumble is not none and @cue()?.kind != :hiccup { return 0 }
+  if @wrong_key is not none and not @is_in_doubt() and @cue()?.kind != :hiccup { return 0 }
   heard = @steps.filter(step => step.cue.kind != :hiccup)
   heard.size - 1 - (heard.find_last_where(step => not step.is_right()) else -1)
 }

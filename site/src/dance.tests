@@ -18,6 +18,16 @@ test "a call waits for its key, and the first stumble is recorded" {
   expect dance.steps == [Step { cue, first_key: wrong[0], ms: 900 }]
 }
 
+test "a right key within 80 ms forgives a wrong one, whether or not the timer is late" {
+  gap = each(0, 10, 80, 81, 5000)
+  var dance = Dance(Program(1))
+  cue = due(dance)
+  wrong = wrong_keys(dance)[0]
+  expect not dance.press(wrong, 400) and dance.press(cue.call, 400 + gap)
+  expect dance.steps
+    == [Step { cue, first_key: if gap <= 80 { cue.call } else { wrong }, ms: 400 + gap }]
+}
+
 test "a hiccup hides its call until a guess has been made" {
   var dance = dance_to_hiccup()
   expect dance.audible_call() is none
@@ -41,6 +51,8 @@ test "a stumble ends a streak, and a wrong guess doesn't" {
   _ = dance.press(due(dance).call, 900)
   expect dance.streak() == before
   _ = dance.press(wrong_keys(dance)[0], 300)
+  expect dance.streak() == before
+  dance.end_doubt()
   expect dance.streak() == 0
   _ = dance.press(due(dance).call, 600)
   _ = dance.press(due(dance).call, 400)
@@ -53,7 +65,7 @@ test "keys do nothing once the evening is over" {
   expect dance.progress(4) == 1.0
   for key in Call.all { expect not dance.press(key, 400) }
   expect dance.steps.size == dance.program.cues.count(cue => cue.round <= 4)
-    and dance.stumble is none
+    and dance.wrong_key is none
 }
 
 test "the encore goes on from where the four rounds stopped, and there's only one" (seed: Int) {

@@ -3,7 +3,7 @@ import router
 import ./band
 import ./caller { Line }
 import ./calls { Call }
-import ./dance { Dance }
+import ./dance { Dance, brush_ms }
 import ./encore
 import ./figures { Square }
 import ./findings { Belief, Findings }
@@ -30,7 +30,7 @@ pub var dance = new_dance()
 pub var square = Square()
 pub var line: Line = :chatter("Evening, friend! I'm Jeb. I call the moves, and you dance 'em.")
 
-// The wrong key that was pressed last, until the right one is.
+// The wrong key that was pressed last, from when it can't be a brush until the right one comes.
 pub var missed: Call? = none
 
 // When the current call was made. It's none between calls, when keys aren't heard.
@@ -99,19 +99,34 @@ pub fn press(key: Call) {
 fn answer(key: Call) {
   since = @called_at else return
   was_guess = @line == :hiccup
+  was_in_doubt = @dance.is_in_doubt()
   if not @dance.press(key, (Clock.monotonic() - since).ms()) {
+    if @dance.is_in_doubt() { return wait_for_right_key(key) }
     @missed = key
     if not was_guess { band.stumble() }
     if was_guess and @dance.audible_call() is some(call) { @line = :correction(call) }
     return
   }
 
+  // A key that's too late for a brush can still come before the timer does.
+  if was_in_doubt and @dance.steps.last()?.is_right() == false { band.stumble() }
   perform(key)
   if was_guess { band.cheer() }
   @called_at = none
   @missed = none
   @line = if was_guess { :cheer(key) } else { :nothing }
   call_after(if was_guess { cheer_time } else { gap })
+}
+
+// Holds back a wrong key's stumble. The last of `brush_ms` still counts, so it waits for one more.
+action wait_for_right_key(wrong_key: Call) {
+  restart if running
+
+  await sleep(Duration.from_ms(brush_ms + 1))
+  if not @dance.is_in_doubt() { return }
+  @dance.end_doubt()
+  @missed = wrong_key
+  band.stumble()
 }
 
 fn perform(call: Call) {
@@ -123,6 +138,7 @@ pub fn pause() {
   :dancing(round) = @scene else return
   call_after.stop()
   if @dance.cue()?.round != round { return rest(round) }
+  if @dance.is_in_doubt() { band.stumble() }
   @dance.pause()
   @called_at = none
   @missed = none

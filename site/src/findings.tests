@@ -58,7 +58,7 @@ test "each rule is shown with the hiccups that hid it" {
 }
 
 // How one call is met. The times can tie, be 0 or run to weeks.
-data Answer { first_key: Call, is_paused: Bool, ms: u32 }
+data Answer { first_key: Call, is_paused: Bool, is_brush: Bool, ms: u32 }
 
 // The claims say nothing about a call that panics, so this looks for one.
 test "any way of dancing gets an ending, whenever the player leaves" (
@@ -76,6 +76,7 @@ test "any way of dancing gets an ending, whenever the player leaves" (
     answer = answers[at % answers.size]
     if answer.is_paused { dance.pause() }
     if dance.press(answer.first_key, answer.ms) { continue }
+    if not answer.is_brush { dance.end_doubt() }
     expect dance.press(dance.program.cues[at].call, answer.ms)
   }
 
