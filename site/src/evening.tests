@@ -1,7 +1,8 @@
 // What a wrong key does on the page, from a brush to a stumble. Times are from the call.
+import clock { FakeRandom }
 import test_tabs { css, wait }
 import ./band { Ear, Speaker }
-import ./player { Player, moves, start }
+import ./player { Player, at_first_hiccup, moves, other_than, start }
 
 with test_tabs, Speaker = Ear {}
 
@@ -15,10 +16,15 @@ fn dimmed(player: Player) -> Text? {
   player.tab.attribute(css(".pad.missed"), "aria-label")
 }
 
-// Dances nine calls with the sound on, and presses a wrong key 400 ms into the tenth.
-fn after_wrong_key() -> Player {
-  var player = start()
+fn start_aloud() -> Player {
+  player = start()
   player.tab.click("Turn sound on")
+  player
+}
+
+// Dances nine calls, and presses a wrong key 400 ms into the tenth.
+fn after_wrong_key() -> Player {
+  var player = start_aloud()
   for _ in 0..9 { player.answer() }
   wait(400ms)
   player.press(wrong_moves(player)[0])
@@ -98,4 +104,130 @@ test "a pause makes it a stumble at once" {
   player.answer(each(0, 440))
   expect_at_rest(edit player, 1)
   expect Speaker.stumbles == 1
+}
+
+test "a wrong key after a stumble is heard and shown at once, and starts no brush" {
+  set_time_limit(120s)
+  var player = after_wrong_key()
+  second = wrong_moves(player)[1]
+  wait(300ms)
+  player.press(second)
+  expect Speaker.stumbles == 2 and dimmed(player) == second
+  player.answer(10)
+  expect_at_rest(edit player, 1)
+  expect Speaker.stumbles == 2
+}
+
+test "a wrong key just after the right one is ignored" {
+  var player = start_aloud()
+  for _ in 0..9 { player.answer() }
+  wrong = wrong_moves(player)[0]
+  player.press(player.lit() else "")
+  wait(10ms)
+  player.press(wrong)
+  wait(1s)
+  expect Speaker.stumbles == 0 and streak(player) == ["10 in a row"] and dimmed(player) is none
+}
+
+test "a call that's made again after a pause can be brushed" {
+  var player = start_aloud()
+  for _ in 0..9 { player.answer() }
+  player.tab.press("escape")
+  player.go("Keep dancing")
+  player.fumble(wrong_moves(player)[0], 400, 450)
+  expect Speaker.stumbles == 0 and streak(player) == ["10 in a row"]
+}
+
+test "a wrong pad and then the right arrow is a brush, on every call of a round" {
+  set_time_limit(240s)
+  player = start_aloud()
+  var total = 0
+  while player.lit() is some(call) {
+    wait(400ms)
+    player.tab.hover(other_than(call))
+    player.tab.pointer_down()
+    player.tab.pointer_up()
+    wait(50ms)
+    player.tab.press(["left", "down", "up", "right"][moves.find(call) else panic("no such move")])
+    wait(240ms)
+    total += 1
+  }
+
+  expect Speaker.stumbles == 0
+  expect player.tab.texts(css("footer strong"))
+    == ["Round 1: {total} of {total} right first time, typically in 450 ms."]
+}
+
+test "one thumb can still be on the wrong pad when the other comes down" {
+  set_time_limit(120s)
+  var player = start_aloud()
+  for _ in 0..9 { player.answer() }
+  call = player.lit() else panic("no move is lit")
+  player.tab.finger_down(other_than(call), 20.0, 20.0, finger: 1)
+  wait(10ms)
+  player.tab.finger_down(call, 20.0, 20.0, finger: 2)
+  wait(300ms)
+  for finger in [1, 2] { player.tab.finger_up(finger) }
+  wait(1s)
+  expect Speaker.stumbles == 0 and streak(player) == ["10 in a row"] and dimmed(player) is none
+}
+
+test "the right key after a wrong guess doesn't mend it, however soon it comes" {
+  set_time_limit(120s)
+  var player = at_first_hiccup()
+  player.tab.click("Turn sound on")
+  right = player.expected()
+  player.press(other_than(right))
+  expect player.tab.texts(css(".speech")) == ["Pardon! I meant {right}!"]
+  expect dimmed(player) == other_than(right)
+  player.answer(each(0, 80))
+  expect Speaker.stumbles == 0
+  player.leave_early()
+  player.tell("They seemed random")
+  expect player.tab.texts(css(".guesses h2")) == ["0 of 1 hiccups guessed right"]
+}
+
+test "a wrong key after a wrong guess is that call's second" {
+  set_time_limit(120s)
+  player = at_first_hiccup()
+  player.tab.click("Turn sound on")
+  player.press(other_than(player.expected()))
+  wait(400ms)
+  player.press(other_than(player.expected()))
+  expect Speaker.stumbles == 1
+}
+
+// Dances all seven rounds, with every guess wrong. Returns the text of each rest and the ending.
+fn rests_and_ending(is_brushing: Bool) -> List<Text> {
+  var player = start_aloud(), screens = List<Text>()
+  for round in 1..=7 {
+    if round > 1 {
+      player.go(if round == 5 { "Dance the encore" } else { "Start round {round}" })
+    }
+
+    while player.tab.is_visible("Pause") {
+      if player.is_hiccup() {
+        player.guess(copy player.heard[player.heard.size - 1])
+      } else if is_brushing {
+        player.fumble(wrong_moves(player)[player.heard.size % 3], 320, 400)
+      } else {
+        player.answer(400)
+      }
+    }
+
+    screens.push(player.tab.screen())
+  }
+
+  player.hear_him_out()
+  player.tab.click(css("summary"))
+  screens + [player.tab.screen()]
+}
+
+test "brushing every call of seven rounds changes no rest, and nothing in the ending"
+    with Random = FakeRandom { seed: 1 } {
+  set_time_limit(10m)
+  brushed = rests_and_ending(true)
+  Random.seed = 1
+  expect brushed == rests_and_ending(false)
+  expect Speaker.stumbles == 0
 }

@@ -73,6 +73,13 @@ pub fn Player.answer(edit self, ms: Int = 400) {
   wait(240ms)
 }
 
+// Presses a wrong key and then the right one. Both times are from the call.
+pub fn Player.fumble(edit self, wrong: Str, wrong_ms: Int, right_ms: Int) {
+  wait(wrong_ms * 1ms)
+  @press(wrong)
+  @answer(right_ms - wrong_ms)
+}
+
 pub fn Player.guess(edit self, move: Str) {
   @guesses[@heard.size] = move
   @press(move)

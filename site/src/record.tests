@@ -82,6 +82,36 @@ test "the list of slips says what was due, what was called and what was pressed"
   expect player.tab.texts(css(".record td")) == cells
 }
 
+test "pressing what the rule said at a slip is on the record only if it wasn't a brush" {
+  set_time_limit(120s)
+  ms = each(460, 600)
+  var player = start()
+  player.dance_round()
+  player.go("Start round 2")
+  while player.kind_of_call() != :slip {
+    if player.is_hiccup() { player.guess(player.expected()) } else { player.answer() }
+  }
+
+  due = player.expected()
+  called = player.lit() else panic("no move is lit")
+  player.fumble(due, 400, ms)
+  player.leave_early()
+  player.tell("They seemed random")
+  player.tab.click(css("summary"))
+  (first_key, summary) = if ms == 460 {
+    (called, "He slipped 9 times. See every slip.")
+  } else {
+    (
+      due,
+      "He slipped 9 times. At 1 of them, you pressed what the rule said and not what he did. See every slip.",
+    )
+  }
+
+  expect player.tab.texts(css("summary")) == [summary]
+  expect player.tab.texts(css(".record td")).last_items(6)
+    == ["No. {player.heard.size}", "2", due, called, first_key, "{ms} ms"]
+}
+
 // The claims stop at the time that a Dance is given. This follows it from the page's clock.
 test "a slip's time runs from its call to the right key, and a paused one has none" {
   set_time_limit(120s)
