@@ -153,6 +153,28 @@ pub fn Dance.press(edit self, key: Call, ms: Int) -> Bool {
   true
 }
 
+// So nothing that's worked out from the dance can tell that there was a brush.
+pub proof fn a_brush_leaves_no_trace(dance: Dance, wrong: Call, wrong_ms: Int, ms: Int) {
+  require dance.wrong_key is none and wrong_ms <= ms <= wrong_ms + 80
+  claim if dance.cue() is some(cue) and cue.kind != :hiccup and wrong != cue.call {
+    identical(
+      after_key(after_key(dance, wrong, wrong_ms), cue.call, ms),
+      after_key(dance, cue.call, ms),
+    )
+  }
+
+  // Nor does the streak blink in between.
+  claim if dance.cue() is some(cue) and wrong != cue.call {
+    after_key(dance, wrong, wrong_ms).streak() == dance.streak()
+  }
+}
+
+spec fn after_key(dance: Dance, key: Call, ms: Int) -> Dance {
+  var after = dance
+  _ = after.press(key, ms)
+  after
+}
+
 // Ends the evening. A call that was made goes on the record, even if it wasn't answered.
 pub fn Dance.leave(edit self) {
   claim @steps.size == old @steps.size + Int(old @was_called and (old @cue()) is not none)
