@@ -60,9 +60,14 @@ The proofs are about the calls, the record and the verdict. They stop at the scr
 
 **Every ordinary call follows the hidden rules, and every exception is recorded.**
 - Proved: from the third call on, a call breaks the rules exactly when it's marked as a slip. The rules never disagree, and no call comes twice running.
-- Proved: the record of your evening holds the calls that you've answered, in order and with their marks, and the one that you left on if it had been made. Only the right key moves the dance on, your first key is the one that's recorded, and a hiccup's call is withheld until you've guessed.
-- Proved: a call's recorded time is the one that came with its right key. A paused call has none, and the pause changes nothing else.
+- Proved: the record of your evening holds the calls that you've answered, in order and with their marks, and the one that you left on if it had been made. Only the right key moves the dance on, your first key is the one that's recorded unless it was a brush, and a hiccup's call is withheld until you've guessed.
+- Proved: a call's recorded time is the one that came with its right key. A paused call has none. The pause also ends any chance of a brush, and changes nothing else.
 - Only tested: that the page measures those times rightly and tells the record of each call, pause and exit, that two ordinary calls come before each slip or hiccup, that the screen shows those calls, that a slip looks like any other call, and that the ending's ring, quilt and list of slips match what was on the screen.
+
+**A brush is forgiven, and nothing else is.**
+- Proved: a brush leaves the dance and its record just as the right key alone would have, and the streak's count doesn't drop in between.
+- Proved: otherwise the first wrong key is recorded. That covers a right key that's over 80 ms later, a second wrong key, a pause and every guess at a hiccup.
+- Only tested: the page's timer, and when a stumble is heard, dims a pad and ends the streak. If a busy page gets a late right key before its timer has run, it plays the stumble then. A test can't make the timer late, so that sound was only checked by hand.
 
 **No key is much more common than another.**
 - Proved: each call is on the ring exactly twice, and each round has the four calls exactly equally often, slips included. Whenever you leave, no call's count is more than six ahead of another's.
@@ -99,7 +104,7 @@ Leaving the encore partway never lowers the 27, but the other bars are worked ou
 
 The odds are taken over all habits, and the limits above say who passes more often. Three likely habits that look back past the last call are tested, and don't pass.
 
-It hasn't been tried on real people, so how many of them show learning in one evening isn't known. The tests run the sound's code, but nobody has listened to it. The compiler checks that the page never uses the browser's storage.
+It hasn't been tried on real people, so how many of them show learning in one evening isn't known. The tests run the sound's code and count its stumbles, but nobody has listened to it. The compiler checks that the page never uses the browser's storage.
 
 ## The code
 
