@@ -67,7 +67,8 @@ The proofs are about the calls, the record and the verdict. They stop at the scr
 **A brush is forgiven, and nothing else is.**
 - Proved: a brush leaves the dance and its record just as the right key alone would have, and the streak's count doesn't drop in between.
 - Proved: otherwise the first wrong key is recorded. That covers a right key that's over 80 ms later, a second wrong key, a pause and every guess at a hiccup.
-- Only tested: the page's timer, and when a stumble is heard, dims a pad and ends the streak. If a busy page gets a late right key before its timer has run, it plays the stumble then. A test can't make the timer late, so that sound was only checked by hand.
+- Only tested: the page's timer, and when a stumble is heard, dims a pad and ends the streak. A key is timed when the page gets to it, so a page that stalls between the two keys can take a brush for a stumble.
+- Only checked by hand: that a stalled page still plays the stumble when the right key comes too late.
 
 **No key is much more common than another.**
 - Proved: each call is on the ring exactly twice, and each round has the four calls exactly equally often, slips included. Whenever you leave, no call's count is more than six ahead of another's.
@@ -78,14 +79,18 @@ The proofs are about the calls, the record and the verdict. They stop at the scr
 - Only tested: that the page follows that rule, that nothing on the screen gives the secret away before the dancing is over, and that the cards give what the scores stood at after four rounds.
 
 **Learning is claimed only when the results clearly exceed guessing.**
-- Proved: the verdict is one of learning exactly when one of the two scores is a long shot. That means that at most 1 in 250 of the rolls of luck's dice reach it, by an exact count, or 1 in 1,000 once the encore is taken. Over two tries and two scores, those add up to 1 in 100.
-- Proved: the score for guesses is the number of hiccups at which your first key was right. It counts just when it's a long shot both for 24 guesses at one in three, which takes 15 (with the encore, 27 of 48), and for your own guesses against eight random answers. A habit of guessing by the last call alone matches at most four of the eight rules.
-- Proved: the races are as described above, none is run twice, and no more are left out than it takes to even them. The score for times is counted from the recorded times, and luck's dice give a slip the same chance of each position among its rivals. It counts just when it's a long shot both for those dice and for the ones that favor the overdue call.
-- Proved: times that only fall through each round, or only rise, never count as learning. Nor do times that lose a race only where the ordinary call alone was overdue. Which calls are overdue is only tested.
-- Proved: the time that a slip is said to cost is a middling one. At most half of the races had a larger gap, and at most half a smaller one.
-- Proved: a verdict of learning says that you caught him just if you named six rules. Otherwise it goes by what you said: that you noticed nothing, had a hunch or were sure.
-- Only tested: which races are left out, by a function that's given no times. So are the ending's words, odds, typical ordinary times and charts.
-- Only tested: that luck's dice are a fair picture of a person who learns nothing, whenever they choose to leave. These made-up players go through whole evenings:
+
+The page pictures luck as a set of dice, and counts exactly how many of their rolls would reach your score. The score is a *long shot* if at most 1 roll in 250 does, or 1 in 1,000 once the encore is taken. **The proofs are about those dice, and not about people.** Some ways of guessing beat the dice with nothing learned, as told below the table.
+
+- Proved: you're told that you learned exactly when your guesses or your times count, as the next two points say. Over two tries and two scores, the dice's odds add up to 1 in 100.
+- Proved: the score for guesses is the number of hiccups at which your first key was right. It counts just when it's a long shot in two ways. One is for 24 guesses at one in three, which takes 15 (with the encore, 27 of 48). The other is for your own guesses, had each rule's answer been drawn at random.
+- Proved: the score for times is counted from the recorded times, in the races described above. No race is run twice, and no more are left out than it takes to even them. It counts just when it's a long shot in two ways. One is for dice that make a slip as likely to finish in one position among its rivals as in another. The other is for dice that favor the overdue call.
+- Proved: a habit of guessing by the last call alone matches at most four of the eight rules.
+- Proved: your times never count if they only fall through each round, or only rise. Nor do they if you lose only races that favor the ordinary call as the overdue one.
+- Proved: if you learned, you're told that you caught him just when you named six rules or more. With fewer, the verdict goes by what you said: that you noticed nothing, had a hunch or were sure.
+- Proved: the time that a slip costs is a middling one among the races' gaps. At most half of them are larger, and at most half smaller. Working out each gap, and handing the figure to the ending, are only tested.
+- Only tested: which call of a race is favored as overdue, and which races are left out, by a function that's given no times. So are the ending's words, odds, typical ordinary times and charts.
+- Only tested: how often a person who learns nothing beats the dice, whenever they choose to leave. These made-up players go through whole evenings:
 
 | Players | Told that they learned, without an encore | Taking it whenever it's offered | The test allows |
 |-|-|-|-|
@@ -102,7 +107,7 @@ The proofs are about the calls, the record and the verdict. They stop at the scr
 
 Leaving the encore partway never lowers the 27, but the other bars are worked out from what was danced. So two more tests have players leave at the moment that suits them best. With both tries, 4 to 12 of 4,000 blind or part-habit guessers pass if they can leave after any guess. Of 1,000 who only expect the overdue call, 1 passes if they can leave after any slip.
 
-The odds are taken over all habits, and the limits above say who passes more often. Three likely habits that look back past the last call are tested, and don't pass.
+The 1 night in 100 doesn't hold for every way of guessing. The limits above give two exceptions, and REVIEWS.md has another, which is an open bug: someone who ignores the ring, and guesses the call that's "due" to be a hiccup's answer, is told that they learned on about 1 night in 17. If they keep count, it's 1 in 5. Three other habits are tested, and don't pass: guessing the overdue call, going back to the call before last, and carrying on across the keys.
 
 It hasn't been tried on real people, so how many of them show learning in one evening isn't known. The tests run the sound's code and count its stumbles, but nobody has listened to it. The compiler checks that the page never uses the browser's storage.
 
