@@ -1,0 +1,20 @@
+import ./luck { Luck }
+
+// Returns what's said of a score that luck gets on `lucky` of its `rolls`.
+fn odds_of(lucky: Size, rolls: Size) -> Text {
+  luck = Luck.of_dice([List.filled_by(rolls, face => if face < lucky { 1 } else { 0 })])
+  odds(Score { points: 1, out_of: 1, attempt: :first, luck, other_luck: luck })
+}
+
+test "odds that are a whole number show that number, and others round down" {
+  (lucky, rolls, nights) = each(
+    (1, 243, "243"),
+    (1, 972, "972"),
+    (1, 3888, "3,888"),
+    (1, 7776, "7,776"),
+    (2, 487, "243"),
+    (1000, 242_999, "242"),
+  )
+
+  expect odds_of(lucky, rolls) == "Luck alone gets 1 or more on about 1 night in {nights}."
+}
