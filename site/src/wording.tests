@@ -18,3 +18,13 @@ test "odds that are a whole number show that number, and others round down" {
 
   expect odds_of(lucky, rolls) == "Luck alone gets 1 or more on about 1 night in {nights}."
 }
+
+type Rolls = Int where 1 <= it <= 12
+
+test "the odds that are told are the rolls divided by the lucky ones, rounded down" (lucky: Rolls) {
+  for nights in 2..=250 {
+    for spare in [0, lucky - 1] {
+      expect odds_of(lucky, lucky * nights + spare).ends_with("on about 1 night in {nights}.")
+    }
+  }
+}
