@@ -89,7 +89,8 @@ The page pictures luck as a set of dice, and counts exactly how many of their ro
 - Proved: your times never count if they only fall through each round, or only rise. Nor do they if you lose only races that favor the ordinary call as the overdue one.
 - Proved: if you learned, you're told that you caught him just when you named six rules or more. With fewer, the verdict goes by what you said: that you noticed nothing, had a hunch or were sure.
 - Proved: the time that a slip costs is a middling one among the races' gaps. At most half of them are larger, and at most half smaller. Working out each gap, and handing the figure to the ending, are only tested.
-- Only tested: which call of a race is favored as overdue, and which races are left out, by a function that's given no times. So are the ending's words, odds, typical ordinary times and charts.
+- Proved: each set of dice gives its "1 night in N" as all of its rolls divided by those that reach your score, rounded down. So odds that are a whole number give that number. Telling the likelier of a score's two is only tested.
+- Only tested: which call of a race is favored as overdue, and which races are left out, by a function that's given no times. So are the ending's words, typical ordinary times and charts.
 - Only tested: how often a person who learns nothing beats the dice, whenever they choose to leave. These made-up players go through whole evenings:
 
 | Players | Told that they learned, without an encore | Taking it whenever it's offered | The test allows |

@@ -27,9 +27,9 @@ pub fn Score.bar(self) -> Int {
   max(@luck.bar(@attempt), @other_luck.bar(@attempt))
 }
 
-// Returns the chance of doing as well, by whichever luck is likelier to.
-pub fn Score.chance(self) -> F64 {
-  max(@luck.chance_of_at_least(@points), @other_luck.chance_of_at_least(@points))
+// Returns the odds of doing as well, by whichever luck is likelier to.
+pub fn Score.nights_to_reach(self) -> Int? {
+  [@luck.nights_to_reach(@points), @other_luck.nights_to_reach(@points)].filter_map(it => it).min()
 }
 
 // Anyone can tell that a call never comes twice running, so luck gets one guess in three. The bar

@@ -69,7 +69,7 @@ test "a score gets the higher of its two bars, and the likelier of its two chanc
   (low, high) = (Luck.of_dice([die_up_to(1)]), Luck.of_dice([die_up_to(3)]))
   (luck, other_luck) = each((low, high), (high, low))
   score = Score { points: 2, out_of: 3, attempt: :first, luck, other_luck }
-  expect not score.is_clear() and score.bar() == 4 and score.chance() == 0.5
+  expect not score.is_clear() and score.bar() == 4 and score.nights_to_reach() == 2
 }
 
 test "no steps are no evidence" {

@@ -85,9 +85,9 @@ test "any way of dancing gets an ending, whenever the player leaves" (
   expect findings.guesses.luck.bar(dance.attempt) >= (if dance.attempt == :first { 15 } else { 27 })
 
   // The odds that the ending prints agree with its verdict.
-  chances = [findings.guesses, findings.times].map(it => it.chance())
-  most = if dance.attempt == :first { 0.004 } else { 0.001 }
-  expect (findings.verdict() != :unproven) == chances.any(chance => chance <= most)
+  odds = [findings.guesses, findings.times].map(it => it.nights_to_reach() else Int.max_value())
+  least = if dance.attempt == :first { 250 } else { 1000 }
+  expect (findings.verdict() != :unproven) == odds.any(nights => nights >= least)
 }
 
 test "an evening with every call paused has no races" {

@@ -142,11 +142,23 @@ pub proof fn the_lowest_is_no_long_shot(dice: [Die], score: Int, attempt: Attemp
 
 // The rest is for the ending's words and charts, and decides nothing.
 
+// Luck reaches the score on 1 night in this many, rounded down. Returns none if it never does, or
+// too seldom for an Int.
+pub fn Luck.nights_to_reach(self, score: Int) -> Int? {
+  spec lucky = rolls_reaching(@dice, score)
+  spec rolls = rolls_reaching(@dice, 0)
+  claim if result is some(nights) { nights * lucky <= rolls < (nights + 1) * lucky }
+  claim if result is none { Int.max_value() * lucky < rolls }
+
+  proof counts_cover_every_score(@dice, @counts, score)
+  proof fewer_reach_more(@dice, score, score)
+  division = try @counts[0].div_rem_floor(count_at(@counts, score))
+  division.quotient.to_int()
+}
+
 fn Luck.share_of(self, rolls: Integer) -> F64 {
   rolls.divide_to_float(@counts[0]) else panic("there's always a roll")
 }
-
-pub fn Luck.chance_of_at_least(self, score: Int) -> F64 { @share_of(count_at(@counts, score)) }
 
 // Returns the chance of each exact score, from 0 to the highest.
 pub fn Luck.chances(self) -> List<F64> {

@@ -1,7 +1,9 @@
+fn chance_of_at_least(luck: Luck, score: Int) -> F64 { luck.share_of(count_at(luck.counts, score)) }
+
 test "two ordinary dice" {
   luck = Luck.of_dice([[1, 2, 3, 4, 5, 6], [1, 2, 3, 4, 5, 6]])
-  expect luck.chance_of_at_least(10).is_near(6.0 / 36.0, 1e-12)
-  expect luck.chance_of_at_least(0).is_near(1.0, 1e-12) and luck.chance_of_at_least(13) == 0.0
+  expect chance_of_at_least(luck, 10).is_near(6.0 / 36.0, 1e-12)
+  expect chance_of_at_least(luck, 0).is_near(1.0, 1e-12) and chance_of_at_least(luck, 13) == 0.0
   expect luck.average().is_near(7.0, 1e-12)
   expect luck.bar(:first) == 13
 }
@@ -9,15 +11,15 @@ test "two ordinary dice" {
 // The two chances were worked out separately, from binomial coefficients.
 test "it takes 15 of 24 guesses to beat one chance in three" {
   luck = Luck.of_dice(List.filled(24, [0, 0, 1]))
-  expect luck.chance_of_at_least(14).is_near(0.010340673816870682, 1e-12)
-  expect luck.chance_of_at_least(15).is_near(0.003229781064564279, 1e-12)
+  expect chance_of_at_least(luck, 14).is_near(0.010340673816870682, 1e-12)
+  expect chance_of_at_least(luck, 15).is_near(0.003229781064564279, 1e-12)
   expect luck.bar(:first) == 15
 }
 
 test "and 27 of 48 on the second try" {
   luck = Luck.of_dice(List.filled(48, [0, 0, 1]))
-  expect luck.chance_of_at_least(26).is_near(0.0023559528902044294, 1e-12)
-  expect luck.chance_of_at_least(27).is_near(0.0009159517136652069, 1e-12)
+  expect chance_of_at_least(luck, 26).is_near(0.0023559528902044294, 1e-12)
+  expect chance_of_at_least(luck, 27).is_near(0.0009159517136652069, 1e-12)
   expect luck.bar(:second) == 27
 }
 
@@ -39,7 +41,7 @@ test "the chances match a count of every roll" (a: Top, b: Top, c: Top, score: T
 
   luck = Luck.of_dice([a, b, c].map(top => die_up_to(top)))
   expected = F64(rolls) / F64((a + 1) * (b + 1) * (c + 1))
-  expect luck.chance_of_at_least(score * 2).is_near(expected, 1e-12)
+  expect chance_of_at_least(luck, score * 2).is_near(expected, 1e-12)
 }
 
 test "a chance of exactly 1 in 250 is clear, and one of 1 in 249 isn't" {

@@ -42,15 +42,16 @@ fn signs(findings: Findings) -> Text {
 }
 
 pub fn odds(score: Score) -> Text {
-  "Luck alone gets {score.points} or more {how_often(score.chance())}"
+  "Luck alone gets {score.points} or more {how_often(score.nights_to_reach())}"
 }
 
 // The odds are rounded toward luck's side, so that they never look better than they are.
-fn how_often(chance: F64) -> Text {
-  if chance > 0.5 { return "on most nights." }
-  if chance < 1e-6 { return "on fewer than 1 night in a million." }
-
-  "on about 1 night in {(1.0 / chance).floor().to_int_clamped().with_commas()}."
+fn how_often(odds: Int?) -> Text {
+  match odds {
+    some(1) => "on most nights."
+    some(nights) if nights <= 1_000_000 => "on about 1 night in {nights.with_commas()}."
+    else => "on fewer than 1 night in a million."
+  }
 }
 
 pub fn slip_cost(pace: Pace) -> Text {
@@ -81,6 +82,4 @@ pub fn in_words(count: Int) -> Text {
   }
 }
 
-expect how_often(0.00501) == "on about 1 night in 199."
-expect how_often(0.0003) == "on about 1 night in 3,333."
 expect slip_cost(Pace { ordinary_ms: 420, slip_ms: 408 }) == "12 ms quicker when he broke a rule"

@@ -14,6 +14,9 @@ test "odds that are a whole number show that number, and others round down" {
     (1, 7776, "7,776"),
     (2, 487, "243"),
     (1000, 242_999, "242"),
+    (501, 100_000, "199"),
+    (3, 10_000, "3,333"),
+    (1, 1_000_000, "1,000,000"),
   )
 
   expect odds_of(lucky, rolls) == "Luck alone gets 1 or more on about 1 night in {nights}."
@@ -27,4 +30,10 @@ test "the odds that are told are the rolls divided by the lucky ones, rounded do
       expect odds_of(lucky, lucky * nights + spare).ends_with("on about 1 night in {nights}.")
     }
   }
+}
+
+test "odds of under 2 or over a million are told in words" {
+  expect odds_of(51, 101).ends_with("on most nights.")
+  expect odds_of(1, 1_000_001).ends_with("on fewer than 1 night in a million.")
+  expect odds_of(0, 3).ends_with("on fewer than 1 night in a million.")
 }
