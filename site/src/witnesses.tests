@@ -164,3 +164,21 @@ test "uneven fingers alone aren't told as time lost at slips" {
   expect tab.texts(css(".round text.slip")) == tab.texts(css(".round text.ordinary"))
   expect tab.texts(css(".times h2")) == ["Just as quick when he broke a rule"]
 }
+
+const leaning = "Expecting the calls he'd used least lately can also score well, and we can't tell that from learning."
+
+test "24 right guesses at an even pace: just the guesses' card owns up to the leaning" {
+  set_time_limit(120s)
+  var player = start()
+  tab = player.tab
+  for round in 1..=4 {
+    if round > 1 { player.go("Start round {round}") }
+    while tab.is_visible("Pause") {
+      if player.is_hiccup() { player.guess(player.expected()) } else { player.answer(300) }
+    }
+  }
+
+  player.hear_him_out()
+  expect tab.texts(css(".stamp")) == ["Beats luck", "Could be luck"]
+  expect tab.has_text(css(".guesses"), leaning) and not tab.has_text(css(".times"), "least lately")
+}
