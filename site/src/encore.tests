@@ -8,7 +8,7 @@ fn is_at_offer(player: Player) -> Bool { player.tab.is_visible("Dance the encore
 // Checks what's on the screen between rounds, and during one.
 fn expect_no_hint(player: Player) {
   words = player.tab.screen().lower_ascii()
-  for hint in ["pattern", "rule", "slip", "secret", "score", "test", "luck", "learn", "chance"] {
+  for hint in "pattern rule slip secret score test luck learn chance lately".words() {
     expect not words.contains(hint)
   }
 }

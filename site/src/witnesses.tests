@@ -1,5 +1,5 @@
 import test_tabs { BrowserTab, css }
-import ./player { Player, at_first_hiccup, moves, start }
+import ./player { Player, after_evening, at_first_hiccup, moves, start }
 
 with test_tabs
 
@@ -181,4 +181,21 @@ test "24 right guesses at an even pace: just the guesses' card owns up to the le
   player.hear_him_out()
   expect tab.texts(css(".stamp")) == ["Beats luck", "Could be luck"]
   expect tab.has_text(css(".guesses"), leaning) and not tab.has_text(css(".times"), "least lately")
+}
+
+test "a card names the leaning just when it beats luck, and the small print always does" {
+  set_time_limit(240s)
+  guesses_well = each(false, true)
+  slip_cost = each(0, 90)
+  player = after_evening(guesses_well, slip_cost)
+  tab = player.tab
+  expect not tab.screen().contains("lately")
+  player.tell("They seemed random")
+  for (card, is_clear) in [(".guesses", guesses_well), (".times", slip_cost > 0)] {
+    expect tab.has_text(css("{card} .stamp"), "Beats luck") == is_clear
+    expect tab.has_text(css(card), leaning) == is_clear
+  }
+
+  (_, some(exceptions)) = tab.texts(css("aside"))[0].cut_text("in 100.") else panic("no promise")
+  expect exceptions.contains("expecting the calls he'd used least lately")
 }
