@@ -12,13 +12,14 @@ It's written in Stet, whose pages are experimental. It needs Node 22.15 or later
 
 ## Limits
 
-The owner has settled these three.
+The owner has settled these four.
 
 1. **The times allow for any gain on an overdue call,** since a false claim is worse than a miss. So they miss many who lose only a little time at a slip. Without the allowance, up to 4% of those who only expect the overdue call would pass.
 2. **There are 20 rings.** Someone who comes with a fixed habit of guessing passes whenever it fits seven of Jeb's eight rules. About 5% of such habits fit some ring, and pass on 1 night in 20, or at worst on 2.
 3. **There's no allowance for a knack for runs of three keys.** Races match only the last two, so fingers that happen to suit Jeb's rules can pass for learning. With random quirks of up to 150 ms, about 0.6% pass without an encore, and 0.8% with it.
+4. **There's no allowance for expecting the calls that Jeb has used least lately.** A ring of eight mostly gives just those calls, so one evening can't tell this leaning from learning. Each card that's stamped "Beats luck" says so.
 
-The ending states the last two as exceptions to its 1 night in 100.
+The ending states the last three as exceptions to its 1 night in 100.
 
 ## How it works
 
@@ -108,7 +109,7 @@ The page pictures luck as a set of dice, and counts exactly how many of their ro
 
 Leaving the encore partway never lowers the 27, but the other bars are worked out from what was danced. So two more tests have players leave at the moment that suits them best. With both tries, 4 to 12 of 4,000 blind or part-habit guessers pass if they can leave after any guess. Of 1,000 who only expect the overdue call, 1 passes if they can leave after any slip.
 
-The 1 night in 100 doesn't hold for every way of guessing. The limits above give two exceptions, and REVIEWS.md has another, which is an open bug: someone who ignores the ring, and guesses the call that's "due" to be a hiccup's answer, is told that they learned on about 1 night in 17. If they keep count, it's 1 in 5. Three other habits are tested, and don't pass: guessing the overdue call, going back to the call before last, and carrying on across the keys.
+The 1 night in 100 doesn't hold for every way of guessing. The limits above give three exceptions, and REVIEWS.md has another, which is an open bug: someone who ignores the ring, and guesses the call that's "due" to be a hiccup's answer, is told that they learned on about 1 night in 17. If they keep count, it's 1 in 5. Three other habits are tested, and don't pass: guessing the overdue call, going back to the call before last, and carrying on across the keys.
 
 It hasn't been tried on real people, so how many of them show learning in one evening isn't known. The tests run the sound's code and count its stumbles, but nobody has listened to it. The compiler checks that the page never uses the browser's storage.
 

@@ -44,8 +44,9 @@ view SmallPrint() {
       "in {odds_for_an_evening}. That allows "
       "for practice, tiring and most habits. But if you came with a way of guessing, or a knack for "
       "certain runs of keys, that happens to fit most of his rules, we can't tell that from "
-      "learning. Falling short doesn't show that you learned nothing, since one short evening can "
-      "hide a small effect."
+      "learning. Another exception is expecting the calls he'd used least lately, which can pass "
+      "far more often than 1 night in {odds_for_an_evening}, by guesses or by times. Falling short "
+      "doesn't show that you learned nothing, since one short evening can hide a small effect."
     </p>
     <p>
       <strong>"Where it comes from. "</strong>

@@ -1,5 +1,6 @@
 .witness { grid-row: span 5; grid-template-rows: subgrid; }
 .witness:has(.first-try) { grid-row: span 6; }
+.caveat { display: block; margin-top: 0.6rem; }
 .first-try { grid-row: 6; padding-top: 0.9rem; border-top: 1px solid var(--border); color: #6b5540; }
 
 .stamp {

@@ -30,6 +30,7 @@ pub view Guesses(findings: Findings) {
         } else {
           "You left early, and the bar is still that of all {hiccups} hiccups."
         }
+        <Caveat score={score}/>
       </p>
       <LuckChart
         score={score}
@@ -56,6 +57,7 @@ pub view Times(findings: Findings) {
         "You were over {evidence.dead_heat_ms} ms slower on the slip in {score.points} of {score.out_of.with_noun("race", "races")}. "
         {wording.odds(score)}
         " Those odds and the bar also allow for being quick on whichever call he'd gone longest without."
+        <Caveat score={score}/>
       </p>
       <LuckChart score={score} unit="lost races"/>
     } else {
@@ -72,6 +74,15 @@ pub view Times(findings: Findings) {
       </FirstTry>
     }
   </section>
+}
+
+view Caveat(score: Score) {
+  if score.is_clear() {
+    <span class="caveat">
+      "Expecting the calls he'd used least lately can also score well, and we can't tell that from "
+      "learning."
+    </span>
+  }
 }
 
 view FirstTry(children: view()) {
