@@ -262,14 +262,50 @@ fn habitual(program: Program, seed: Int, percent: Int) -> List<Step> {
 test "a habit that's kept to only some of the time passes at most 1 time in 200" {
   set_time_limit(240s)
   percent = each(25, 50, 75)
-  var fooled = Passes {}
-  for seed in 0..4000 {
-    program = Program(seed)
-    steps = habitual(program, seed, percent)
-    fooled.add(attempt => guesses(program.pattern, steps_of(steps, attempt), attempt).is_clear())
+  fooled = passes_by_guesses(4000, (program, seed) => habitual(program, seed, percent))
+  expect fooled.with_encore <= 20
+}
+
+// Returns the hiccups of a player who leaves out the call just heard, and guesses the one that
+// `rank` puts lowest. That's given the answers to earlier hiccups, and ties are broken at random.
+fn remembering(program: Program, seed: Int, rank: fn([Call], Call) -> Int) -> List<Step> {
+  var steps = List<Step>(), answers = List<Call>(), rng = random.stream(seed, 1)
+  for at, cue in program.cues {
+    if cue.kind != :hiccup { continue }
+    var choices = Call.all.filter(call => call != program.cues[at - 1].call)
+    rng.shuffle(edit choices)
+    steps.push(Step { cue, first_key: choices.min_by(call => rank(answers, call)), ms: 500 })
+    answers.push(cue.call)
   }
 
-  expect fooled.with_encore <= 20
+  steps
+}
+
+fn passes_by_guesses(players: Int, steps_for: fn(Program, Int) -> List<Step>) -> Passes {
+  var passes = Passes {}
+  for seed in 0..players {
+    program = Program(seed)
+    steps = steps_for(program, seed)
+    passes.add(attempt => guesses(program.pattern, steps_of(steps, attempt), attempt).is_clear())
+  }
+
+  passes
+}
+
+type Due = longest_ago | least_often | any_but_the_last
+
+test "guessing the call that's due to be a hiccup's answer passes at most 1 time in 200" {
+  set_time_limit(240s)
+  due = each(Due.all)
+  fooled = passes_by_guesses(10_000, (program, seed) => {
+    remembering(program, seed, (answers, call) => match due {
+      :longest_ago => answers.find_last(call) else -1
+      :least_often => answers.count(answer => answer == call)
+      :any_but_the_last => Int(answers.last() == call)
+    })
+  })
+
+  expect fooled.with_encore <= 50
 }
 
 fn found_by_guesses(known_of_four: Int) -> Passes {
