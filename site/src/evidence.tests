@@ -308,6 +308,28 @@ test "guessing the call that's due to be a hiccup's answer passes at most 1 time
   expect fooled.with_encore <= 50
 }
 
+// The dice take each guess to be one in three. Here a player is drawn to a call, or put off it, by
+// a weight for each time that it was an answer. The last weight covers all the older answers.
+test "however earlier answers are weighed, they're right one time in three" (weights: [i8; 9]) {
+  set_time_limit(240s)
+  var right = 0
+  for seed in 0..250 {
+    steps = remembering(Program(seed), seed, (answers, call) => {
+      var rank = 0
+      for at, answer in answers {
+        if answer == call { rank += weights[min(answers.size - 1 - at, 8)] }
+      }
+
+      rank
+    })
+
+    right += steps.count(step => step.is_right())
+  }
+
+  // A third of the 12,000 is 4,000, and luck strays from that by about 50.
+  expect 3750 <= right <= 4250
+}
+
 fn found_by_guesses(known_of_four: Int) -> Passes {
   var rng = random.new(7), found = Passes {}
   for seed in 0..1000 {
