@@ -14,20 +14,22 @@ It's written in Stet, whose pages are experimental. It needs Node 22.15 or later
 
 The owner has settled these four.
 
-1. **The times allow for any gain on an overdue call,** since a false claim is worse than a miss. So they miss many who lose only a little time at a slip. Without the allowance, up to 4% of those who only expect the overdue call would pass.
-2. **There are 20 rings.** Someone who comes with a fixed habit of guessing passes whenever it fits seven of Jeb's eight rules. About 5% of such habits fit some ring, and pass on 1 night in 20, or at worst on 2.
-3. **There's no allowance for a knack for runs of three keys.** Races match only the last two, so fingers that happen to suit Jeb's rules can pass for learning. With random quirks of up to 150 ms, about 0.6% pass without an encore, and 0.8% with it.
+1. **The times allow for any gain on an overdue call,** since a false claim is worse than a miss. So they miss many who lose only a little time at a slip. Without the allowance, up to 5% of those who only expect the overdue call would pass.
+2. **There are 20 rings.** Someone who comes with a fixed habit of guessing can pass if it fits six or more of Jeb's eight rules, depending on which ones he asks. About 5% of such habits fit seven rules of some ring, and pass on about 1 night in 30, or at worst 1 in 17.
+3. **There's no allowance for a knack for runs of three keys.** Races match only the last two, so fingers that happen to suit Jeb's rules can pass for learning. With random quirks of up to 150 ms, about 0.8% pass without an encore, and 1.1% with it.
 4. **There's no allowance for expecting the calls that Jeb has used least lately.** A ring of eight mostly gives just those calls, so one evening can't tell this leaning from learning. Each card that's stamped "Beats luck" says so.
 
 The ending states the last three as exceptions to its 1 night in 100.
 
 ## How it works
 
-Jeb goes round a secret ring of eight calls, one of 20 such rings. Each call is on it twice, so it takes the last two calls to tell the next. Those are his eight rules. There are four rounds, of some 300 calls in all, and an encore adds three more. In each round he *slips* once on each rule, and after the first round he also *hiccups* once on each.
+Jeb goes round a secret ring of eight calls, one of 20 such rings. Each call is on it twice, so it takes the last two calls to tell the next. Those are his eight rules. There are four rounds, of some 315 calls in all, and an encore adds three more. In each round he *slips* once on each rule, and after the first round he also *hiccups* eight times.
+
+Each hiccup's rule is drawn afresh, so no call is ever "due" to be the answer, and a round may ask one rule several times and another not at all. The one condition is that rounds 2 to 4 ask at least seven of the rules, so that someone who guesses every hiccup always beats luck. It turns away about 1 draw in 40.
 
 The ending asks what you noticed, shows the ring, and looks for two signs that you learned it.
 
-- **Guesses.** A call never comes twice running, so luck gets one hiccup in three. Without an encore, it takes 15 of the 24 to beat that, even if you leave early. But each rule is asked three times, so one lucky habit can score three. Your score also has to beat what your own guesses would get if each rule's answer were drawn at random. That raises the bar to 19 for someone who always answers a rule the same way.
+- **Guesses.** A call never comes twice running, so luck gets one hiccup in three. Without an encore, it takes 15 of the 24 to beat that, even if you leave early. But a rule is asked three times on average, and one lucky habit can score each time. Your score also has to beat what your own guesses would get if each rule's answer were drawn at random. That raises the bar to 20 or so for someone who always answers a rule the same way.
 - **Times.** Slips after the first round are raced against the ordinary calls of their round that took the same key after the same key. Slips tend to come early, so races are left out until the slip comes first in exactly half of each round's. The score is the number of races in which you were over 5 ms slower on the slip. Times run until the right key, and leave out paused calls and the two after a slip, a hiccup or a rest. People expect the *overdue* call, which has gone longest unheard, and four of the rules give it against two of the slips. So your score also has to beat a luck that gives a race to the overdue call whenever just one of its two is.
 
 What you say that you noticed changes how learning is described, and never whether it's claimed. If you name six rules or more and beat luck on neither score, the ending says how many you named, and that your guesses and times could still be luck.
@@ -73,7 +75,11 @@ The proofs are about the calls, the record and the verdict. They stop at the scr
 
 **No key is much more common than another.**
 - Proved: each call is on the ring exactly twice, and each round has the four calls exactly equally often, slips included. Whenever you leave, no call's count is more than six ahead of another's.
-- Proved: each rule has one slip in each round, and one hiccup in each round but the first.
+- Proved: each rule has one slip in each round, and each round but the first has eight hiccups.
+
+**Remembering earlier hiccups' answers doesn't pass for learning.**
+- Proved: the evening's hiccups ask just the rules that were drawn for them, in the order that they were drawn. The first 24 that are drawn take in at least seven rules.
+- Only tested: that the draws are even and unrelated, and that any weighing of earlier answers is right about one time in three.
 
 **The encore is offered once, to those who fell short.**
 - Proved: the rule offers it just when round 4 is finished, you haven't left or taken it, and the four-round ending would claim no learning. Accepting does nothing at any other time, and no call of rounds 5 to 7 is recorded unless the dance was extended.
@@ -97,19 +103,23 @@ The page pictures luck as a set of dice, and counts exactly how many of their ro
 | Players | Told that they learned, without an encore | Taking it whenever it's offered | The test allows |
 |-|-|-|-|
 | Uneven fingers, practice and blind guesses | 1 of 2,000 | 1 | at most 20 |
-| Seven noisy ways of speeding up or tiring within each round, by their times | 0 of 1,000 each | 0 | at most 5 |
-| Nine ways of being quicker or slower on the overdue call, by their times | 0 or 1 of 1,000 each | 0 or 1 | at most 5 |
-| Quirks of up to 100 ms on each run of three keys, by their times | 6 of 2,000 | 7 | at most 10 |
-| Every fixed habit of guessing by the last two calls, by their guesses | 17 of 6,561 | 17, wherever they leave it | just those |
-| Such a habit, kept to a quarter, half or three quarters of the time, by their guesses | 3 to 9 of 4,000 | 4 to 12 | at most 20 |
-| Losing 60 ms at a slip | 568 of 1,000 | 841 | over 500, and at least 800 |
-| Losing 80 ms at a slip | 926 of 1,000 | 994 | at least 850, and 980 |
-| Knowing half the answers, by their guesses | 503 of 1,000 | 746 | at least 450, and 700 |
-| Knowing three answers in four, by their guesses | 961 of 1,000 | 998 | at least 850, and 980 |
+| Seven noisy ways of speeding up or tiring within each round, by their times | 0 to 3 of 1,000 each | 0 to 3 | at most 5 |
+| Slow for a while after each hiccup, by their times | 0 of 1,000 | 0 | at most 5 |
+| Nine ways of being quicker or slower on the overdue call, by their times | 0 to 3 of 1,000 each | 0 to 3 | at most 5 |
+| Quirks of up to 100 ms on each run of three keys, by their times | 5 of 2,000 | 5 | at most 10 |
+| Guessing the call that has gone longest without being a hiccup's answer | 14 of 10,000 | 16 | at most 50 |
+| Guessing the one that has least often been an answer | 5 of 10,000 | 5 | at most 50 |
+| Guessing any but the last hiccup's answer | 9 of 10,000 | 9 | at most 50 |
+| Every fixed habit of guessing by the last two calls, by their guesses | 17 of 6,561, on an average evening | 17, wherever they leave it | at most 32, on two evenings |
+| Such a habit, kept to a quarter, half or three quarters of the time, by their guesses | 4 to 11 of 4,000 | 4 to 11 | at most 20 |
+| Losing 60 ms at a slip | 561 of 1,000 | 812 | over 500, and at least 800 |
+| Losing 80 ms at a slip | 933 of 1,000 | 999 | at least 850, and 980 |
+| Knowing half the answers, by their guesses | 411 of 1,000 | 666 | at least 400, and 600 |
+| Knowing three answers in four, by their guesses | 925 of 1,000 | 991 | at least 850, and 970 |
 
-Leaving the encore partway never lowers the 27, but the other bars are worked out from what was danced. So two more tests have players leave at the moment that suits them best. With both tries, 4 to 12 of 4,000 blind or part-habit guessers pass if they can leave after any guess. Of 1,000 who only expect the overdue call, 1 passes if they can leave after any slip.
+Leaving the encore partway never lowers the 27, but the other bars are worked out from what was danced. So two more tests have players leave at the moment that suits them best. With both tries, 4 to 13 of 4,000 blind or part-habit guessers pass if they can leave after any guess. Of 1,000 who only expect the overdue call, 2 pass if they can leave after any slip.
 
-The 1 night in 100 doesn't hold for every way of guessing. The limits above give three exceptions, and REVIEWS.md has another, which is an open bug: someone who ignores the ring, and guesses the call that's "due" to be a hiccup's answer, is told that they learned on about 1 night in 17. If they keep count, it's 1 in 5. Three other habits are tested, and don't pass: guessing the overdue call, going back to the call before last, and carrying on across the keys.
+The 1 night in 100 doesn't hold for every way of playing, and the limits above give the three exceptions that are known. Three other habits are tested, and don't pass: guessing the overdue call, going back to the call before last, and carrying on across the keys.
 
 It hasn't been tried on real people, so how many of them show learning in one evening isn't known. The tests run the sound's code and count its stumbles, but nobody has listened to it. The compiler checks that the page never uses the browser's storage.
 

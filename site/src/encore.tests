@@ -1,5 +1,5 @@
 import test_tabs { css, wait }
-import ./player { Player, after_plans, fourteen_right, plans, start }
+import ./player { Plan, Player, after_plan, fourteen_right, right_then_wrong, start }
 
 with test_tabs
 
@@ -15,7 +15,7 @@ fn expect_no_hint(player: Player) {
 
 test "someone whose guesses beat luck isn't offered the encore" {
   set_time_limit(120s)
-  player = after_plans(plans([(7, "RRa"), (1, "Rab")]))
+  player = after_plan(:in_turn(right_then_wrong(15, 9)))
   tab = player.tab
   expect not is_at_offer(player) and not tab.screen().contains("three more")
   expect tab.is_focused("Hear him out")
@@ -38,7 +38,7 @@ test "nor is someone whose times beat it" {
 
 test "declining the encore leads to the four-round ending" {
   set_time_limit(120s)
-  player = after_plans(fourteen_right())
+  player = after_plan(fourteen_right())
   tab = player.tab
   expect tab.texts(css("footer button")) == ["Dance the encore", "Hear him out"]
   expect tab.has_text(css(".speech"), "three more rounds")
@@ -83,7 +83,7 @@ test "the encore is three more rounds, each with its own banter, and then the qu
 
 test "a pause just after round 4's last call still brings the offer, which the keys don't answer" {
   set_time_limit(120s)
-  var player = after_plans(fourteen_right(), last_round: 3)
+  var player = after_plan(fourteen_right(), last_round: 3)
   player.go("Start round 4")
   while player.tab.is_visible("Pause") {
     if player.is_hiccup() {
@@ -105,8 +105,8 @@ test "a pause just after round 4's last call still brings the offer, which the k
 
 test "someone who leaves in round 4 gets no offer, and keeps the bar of four rounds" {
   set_time_limit(120s)
-  wrong = plans([(8, "aba")])
-  var player = after_plans(wrong, last_round: 3)
+  wrong = Plan.in_turn(right_then_wrong(0, 24))
+  var player = after_plan(wrong, last_round: 3)
   player.go("Start round 4")
   while player.guesses.size < 20 { player.follow(wrong) }
   player.leave_early()
@@ -118,7 +118,7 @@ test "someone who leaves in round 4 gets no offer, and keeps the bar of four rou
 
 test "the encore can be paused and left" {
   set_time_limit(120s)
-  var player = after_plans(fourteen_right())
+  var player = after_plan(fourteen_right())
   tab = player.tab
   player.go("Dance the encore")
   call = player.lit() else panic("no move is lit")
@@ -134,7 +134,7 @@ test "the encore can be paused and left" {
 
 test "a reload asks first at the offer and in the encore" {
   set_time_limit(120s)
-  player = after_plans(fourteen_right())
+  player = after_plan(fourteen_right())
   if each(false, true) { player.go("Dance the encore") }
   player.tab.reload()
   expect player.tab.browser_messages() == ["Leave site?"]
@@ -145,11 +145,13 @@ test "a reload asks first at the offer and in the encore" {
 const stricter =
   "The second try has a stricter bar: 1 night in 1,000, where the first had 1 in 250."
 
-fn twenty_seven_right() -> List<Text> { plans([(3, "RRaRRb"), (3, "RRaRba"), (2, "RabRRa")]) }
+fn fourteen_and_then(right: Size) -> Plan {
+  :in_turn(right_then_wrong(14, 10) + right_then_wrong(right, 24 - right))
+}
 
 test "27 of 48 beats luck, the ending has all seven rounds, and the next evening has four" {
   set_time_limit(120s)
-  player = after_plans(twenty_seven_right(), last_round: 7)
+  player = after_plan(fourteen_and_then(13), last_round: 7)
   tab = player.tab
   player.hear_him_out()
   expect tab.texts(css("h1")) == ["Your feet already knew."]
@@ -161,7 +163,10 @@ test "27 of 48 beats luck, the ending has all seven rounds, and the next evening
   expect tab.texts(css(".guesses .first-try"))
     == ["After four rounds, you had 14 of 24. {stricter}"]
   expect tab.count(css(".guesses .tally span")) == 48 and tab.count(css(".guesses .right")) == 27
-  expect tab.texts(css(".beliefs .tally")).map(it => it.words().list().size) == List.filled(8, 6)
+  for row in tab.texts(css(".beliefs td")).chunks(3) {
+    expect player.times_asked().get(row[0].cut_text(" → ").0) == row[1].words().list().size
+  }
+
   expect tab.texts(css(".pace .round text:first-child")).last_items(3)
     == ["Round 5", "Round 6", "Round 7"]
   expect tab.count(css(".quilts figure")) == 7 and tab.count(css(".patch")) == player.heard.size
@@ -176,7 +181,7 @@ test "27 of 48 beats luck, the ending has all seven rounds, and the next evening
 
 test "26 of 48 could be luck, and there's no second offer" {
   set_time_limit(120s)
-  player = after_plans(plans([(2, "RRaRRb"), (4, "RRaRba"), (2, "RabRRa")]), last_round: 7)
+  player = after_plan(fourteen_and_then(12), last_round: 7)
   tab = player.tab
   expect not is_at_offer(player)
   player.hear_him_out()
@@ -188,19 +193,25 @@ test "26 of 48 could be luck, and there's no second offer" {
 
 test "a habit that fits six rules is no better for being danced twice as long" {
   set_time_limit(120s)
-  player = after_plans(plans([(6, "RRRRRR"), (2, "aaaaaa")]), last_round: 7)
+  player = after_plan(:habit(6), last_round: 7)
   tab = player.tab
   player.hear_him_out()
   expect tab.texts(css("h1")) == ["Your feet aren't telling."]
-  expect tab.texts(css(".guesses h2")) == ["36 of 48 hiccups guessed right"]
-  expect tab.has_text(css(".guesses"), "One lucky habit can score six times")
-  expect tab.has_text(css(".guesses"), "on about 1 night in 50.")
-  expect tab.has_text(css(".guesses .first-try"), "you had 18 of 24.")
+  right = player.guesses.keys().map(at => player.guesses.get(at) == player.heard[at])
+  points = right.count(it => it)
+  expect points >= 27 and tab.texts(css(".guesses h2")) == ["{points} of 48 hiccups guessed right"]
+  expect tab.has_text(
+    css(".guesses"),
+    "on about 1 night in {6561 / player.habits_reaching(points)}.",
+  )
+  expect player.times_asked().values().max() == 9
+  expect tab.has_text(css(".guesses"), "One lucky habit can score nine times")
+  expect tab.has_text(css(".guesses .first-try"), "you had {right[..24].count(it => it)} of 24.")
 }
 
 test "someone who leaves the encore partway is held to its whole bar" {
   set_time_limit(120s)
-  player = after_plans(plans([(6, "RRaR"), (2, "RabR")]), last_round: 5)
+  player = after_plan(fourteen_and_then(8), last_round: 5)
   tab = player.tab
   player.go("Start round 6")
   player.leave_early()
@@ -217,7 +228,7 @@ test "someone who leaves the encore partway is held to its whole bar" {
 
 test "even if they leave before its first call" {
   set_time_limit(120s)
-  player = after_plans(fourteen_right())
+  player = after_plan(fourteen_right())
   tab = player.tab
   tab.click("Dance the encore")
   player.leave_early()
@@ -244,7 +255,7 @@ fn after_pausing_on_slips() -> Player {
         player.go("Keep dancing")
       }
 
-      player.follow(plans([(8, "aba")]))
+      player.follow(:habit(0))
     }
   }
 

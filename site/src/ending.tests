@@ -1,5 +1,5 @@
 import test_tabs { css }
-import ./player { after_evening, after_plans, fourteen_right, start }
+import ./player { after_evening, after_plan, fourteen_right, start }
 
 with test_tabs
 
@@ -67,7 +67,7 @@ test "someone who was sure of a pattern isn't told that they had a hunch" {
 test "someone who names six rules or more, but doesn't beat luck, is told how many they named" {
   set_time_limit(240s)
   (known, took_encore) = each((5, false), (6, false), (8, false), (7, true))
-  player = after_plans(fourteen_right())
+  player = after_plan(fourteen_right())
   if took_encore {
     player.go("Dance the encore")
     player.leave_early()

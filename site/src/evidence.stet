@@ -57,7 +57,7 @@ fn guessing(attempt: Attempt) -> read Guessing {
 // It takes this many right guesses to beat that luck.
 pub fn usual_bar(attempt: Attempt) -> Int { guessing(attempt).bar }
 
-// The hiccups ask the same eight rules in each round, so someone who always answers a rule the same
+// The hiccups ask the same eight rules over and over, so someone who always answers a rule the same
 // way needs to be lucky only eight times. Here their guesses stay as they were, and luck picks
 // which of its three possible calls each rule gives.
 pub fn habit_dice(secret: Pattern, steps: [Step]) -> List<Die> {

@@ -196,9 +196,22 @@ test "a player who guesses every hiccup has learned" (seed: Int, attempt: Attemp
   expect guessed(evening(seed, 0, (_, right) => right), attempt).is_clear()
 }
 
+// About 1 draw in 1,400 asks five rules or fewer, which one lucky habit in 243 would fit.
+test "and no evening asks so few rules that such a player falls short" {
+  set_time_limit(240s)
+  for seed in 0..10_000 {
+    program = Program(seed)
+    hiccups = program.cues.filter(cue => cue.kind == :hiccup)
+    steps = hiccups.map(cue => Step { cue, first_key: cue.call, ms: 500 })
+    for attempt in Attempt.all {
+      expect guesses(program.pattern, steps_of(steps, attempt), attempt).is_clear()
+    }
+  }
+}
+
 test "no habit of guessing by the last call passes" (seed: Int, habit: [Call; 4]) {
   dance = evening(seed, 0, (heard, _) => habit[Int(heard[heard.size - 1])])
-  expect guessed(dance, :first).points <= 12 and guessed(dance, :second).points <= 24
+  for attempt in Attempt.all { expect not guessed(dance, attempt).is_clear() }
 }
 
 test "nor does guessing the call that's overdue, going back, or carrying on across the keys" (
@@ -229,27 +242,32 @@ fn hiccups_of(program: Program, choose: fn(Place) -> Int) -> List<Step> {
   steps
 }
 
-// One habit matches all eight rules, and 16 match seven. That's 1 in 386.
-test "of all 6,561 habits that go by the last two calls, just those that match seven rules pass" {
+test "of all 6,561 habits that go by the last two calls, just the luckiest 1 in 250 pass at first" {
   set_time_limit(240s)
-  program = Program(1)
+  program = Program(each(1, 2))
+  habits = List.filled_by(6561, habit => hiccups_of(program, rule => habit / 3.pow(rule) % 3))
+  points = habits.map(steps => steps[..24].count(step => step.is_right()))
+  reaching = List.filled_by(25, score => points.count(it => it >= score))
   var passed = 0
-  for habit in 0..6561 {
-    steps = hiccups_of(program, rule => habit / 3.pow(rule) % 3)
-    score = guesses(program.pattern, steps_of(steps, :first), :first)
-    expect score.is_clear() == (score.points >= 21)
-    if score.is_clear() {
+  for habit, steps in habits {
+    is_clear = guesses(program.pattern, steps[..24], :first).is_clear()
+    expect is_clear == (points[habit] >= 15 and reaching[points[habit]] * 250 <= 6561)
+    if is_clear or passes_on_leaving_the_encore(program, steps) {
       passed += 1
-      continue
-    }
-
-    // The encore lets no other habit through, wherever it's left.
-    for heard in 24..=48 {
-      expect not guesses(program.pattern, steps[..heard], :second).is_clear()
+      expect Set.of(steps.filter(step => step.is_right()).map(step => step.cue.place)).size >= 6
     }
   }
 
-  expect passed == 17
+  expect passed * 200 <= 6561
+}
+
+// Whether the guesses would pass on leaving the encore after any of them.
+fn passes_on_leaving_the_encore(program: Program, hiccups: [Step]) -> Bool {
+  for heard in 24..=48 {
+    if guesses(program.pattern, hiccups[..heard], :second).is_clear() { return true }
+  }
+
+  false
 }
 
 // Returns the hiccups of a player who keeps to a random habit this much of the time.
@@ -347,13 +365,13 @@ fn found_by_guesses(known_of_four: Int) -> Passes {
 test "most players who know three answers in four are found out by their guesses" {
   set_time_limit(240s)
   found = found_by_guesses(3)
-  expect found.without_encore >= 850 and found.with_encore >= 980
+  expect found.without_encore >= 850 and found.with_encore >= 970
 }
 
 test "and with the encore, so are most who know half of them" {
   set_time_limit(240s)
   found = found_by_guesses(2)
-  expect found.without_encore >= 450 and found.with_encore >= 700
+  expect found.without_encore >= 400 and found.with_encore >= 600
 }
 
 // Returns the evening of a player who learned nothing. `ms` is given how far into its round a call
@@ -407,6 +425,22 @@ test "a change of pace within each round passes for learning at most 1 time in 2
   expect passes_by_times(1000, seed => drifted(seed, drift)).with_encore <= 5
 }
 
+// Returns the evening of a player who learned nothing, and takes some calls to get over a hiccup.
+fn startled(seed: Int) -> List<Step> {
+  var steps = List<Step>(), extra_ms = 0, rng = random.stream(seed, 1)
+  for cue in Program(seed).cues {
+    steps.push(Step { cue, first_key: cue.call, ms: 400 + extra_ms + rng.below(61) })
+    extra_ms = if cue.kind == :hiccup { 240 } else { extra_ms * 3 / 4 }
+  }
+
+  steps
+}
+
+test "nor does being slow for a while after each hiccup" {
+  set_time_limit(240s)
+  expect passes_by_times(1000, startled).with_encore <= 5
+}
+
 // Returns the evening of a player who learned nothing, and is `gain` ms quicker on whichever call
 // has gone longest unheard. Each time has up to `noise` ms more.
 fn expectant(seed: Int, gain: Int, noise: Int) -> List<Step> {
@@ -442,9 +476,7 @@ test "leaving the encore after lucky guesses passes at most 1 time in 200, with 
     program = Program(seed)
     steps = habitual(program, seed, percent)
     if guesses(program.pattern, steps[..24], :first).is_clear()
-        or List
-          .filled_by(24, at => at + 25)
-          .any(heard => guesses(program.pattern, steps[..heard], :second).is_clear()) {
+        or passes_on_leaving_the_encore(program, steps) {
       fooled += 1
     }
   }

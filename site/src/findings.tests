@@ -3,12 +3,14 @@ import ./program { Program }
 import ./races { cues_of }
 
 // Dances a whole evening at a steady pace, guessing right at the first `right_guesses` hiccups.
+// The other guesses repeat the last call, which is no habit that could have been lucky.
 fn danced(right_guesses: Int, slip_ms: Int) -> Dance {
   var dance = Dance(Program(3)), hiccups = 0
   while dance.cue() is some(cue) {
     if cue.kind == :hiccup {
       hiccups += 1
-      if hiccups > right_guesses { _ = dance.press(Call.all[(Int(cue.call) + 1) % 4], 500) }
+      last = dance.steps[dance.steps.size - 1].cue.call
+      if hiccups > right_guesses { _ = dance.press(last, 500) }
     }
 
     _ = dance.press(cue.call, if cue.kind == :slip { slip_ms } else { 400 })
@@ -50,8 +52,20 @@ test "what the player noticed decides how the learning is told" {
 }
 
 test "each rule is shown with the hiccups that hid it" {
-  for finding in Findings(danced(8, 400), Belief { impression: :nothing }).rules {
-    expect finding.hiccups.map(step => step.is_right()) == [true, false, false]
+  dance = danced(8, 400)
+  rules = Findings(dance, Belief { impression: :nothing }).rules
+  expect rules.sum(finding => finding.hiccups.size) == 24
+  for finding in rules {
+    var hid = List<Step>()
+    for at, step in dance.steps {
+      if step.cue.kind == :hiccup
+          and dance.steps[at - 2].cue.call == finding.rule.first
+          and dance.steps[at - 1].cue.call == finding.rule.second {
+        hid.push(step)
+      }
+    }
+
+    expect finding.hiccups == hid
     expect finding.hiccups.all(step => step.cue.call == finding.rule.next)
     expect not finding.is_named()
   }

@@ -121,38 +121,56 @@ pub fn after_evening(guesses_well: Bool = false, slip_cost: Int = 0) -> Player {
   player
 }
 
-// Returns a plan for each rule, given how many rules have each. A plan has a letter for each of the
-// rule's hiccups: R to guess right, and a or b for one of the two wrong calls that are possible.
-pub fn plans(groups: [(Size, Str)]) -> List<Text> {
-  groups.flat_map(((count, plan)) => List.filled(count, Text(plan)))
+// How to guess. `in_turn` has a letter for each hiccup: R to guess right, and x to repeat the last
+// call. `habit` always answers a rule the same way, and is right for the first so many that it
+// meets.
+pub type Plan = in_turn(Text) | habit(Int)
+
+pub fn right_then_wrong(right: Size, wrong: Size) -> Text { "R".repeat(right) + "x".repeat(wrong) }
+
+pub fn fourteen_right() -> Plan { :in_turn(right_then_wrong(14, 10)) }
+
+// Counts the hiccups that have followed each two calls, in the order that those first came.
+pub fn Player.times_asked(self) -> Map<Text, Int> {
+  var counts = Map<Text, Int>()
+  for at, _ in @guesses { counts.get_or_insert(@heard[at - 2..at].join(" "), 0) += 1 }
+  counts
 }
 
-pub fn fourteen_right() -> List<Text> { plans([(6, "RRa"), (2, "Rab")]) }
-
-// Answers one call. The rules get their plans in the order of their first hiccups.
-pub fn Player.follow(edit self, planned: [Text]) {
+// Answers one call.
+pub fn Player.follow(edit self, plan: Plan) {
   if not @is_hiccup() { return @answer() }
-  pair = @heard.last_items(2).list()
-  asked = @guesses.keys().map(at => @heard[at - 2..at].list())
-  plan = planned[asked.find(pair) else asked.size]
-  right = @expected()
-  wrong = moves.filter(move => move != right and move != pair[1])
-  @guess(match plan[asked.count(it => it == pair)] {
-    'R' => right
-    'a' => wrong[0]
-    else => wrong[1]
+  (last, right) = (copy @heard[@heard.size - 1], @expected())
+  @guess(match plan {
+    :in_turn(letters) => if letters[@guesses.size] == 'R' { right } else { last }
+    :habit(fitting) => {
+      met = @times_asked().keys()
+      is_fitting = (met.find(@heard.last_items(2).join(" ")) else met.size) < fitting
+      if is_fitting { right } else { moves.filter(move => move != right and move != last)[0] }
+    }
   })
 }
 
-// Dances by these plans, with the encore if need be, and stops at the rest after `last_round`.
-pub fn after_plans(planned: [Text], last_round: Int = 4) -> Player {
+// Of the 6,561 habits, counts those that would have guessed this many of the player's hiccups.
+pub fn Player.habits_reaching(self, points: Int) -> Int {
+  asked = @times_asked().values()
+  List.filled_by(6561, habit => habit).count(habit => {
+    List
+        .filled_by(asked.size, rule => if habit / 3.pow(rule) % 3 == 0 { asked[rule] } else { 0 })
+        .sum()
+      >= points
+  })
+}
+
+// Dances by this plan, with the encore if need be, and stops at the rest after `last_round`.
+pub fn after_plan(plan: Plan, last_round: Int = 4) -> Player {
   var player = start()
   for round in 1..=last_round {
     if round > 1 {
       player.go(if round == 5 { "Dance the encore" } else { "Start round {round}" })
     }
 
-    while player.tab.is_visible("Pause") { player.follow(planned) }
+    while player.tab.is_visible("Pause") { player.follow(plan) }
   }
 
   player

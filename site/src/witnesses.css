@@ -16,7 +16,7 @@
 .witness .stamp { margin-inline-start: auto; }
 .stamp.clear { border-color: var(--clear); background: var(--clear); color: #fff; }
 
-.tally { --token: 1.4rem; display: inline-flex; gap: 0.25rem; }
+.tally { --token: 1.4rem; display: inline-flex; flex-wrap: wrap; gap: 0.25rem; }
 .witness .tally { --token: 2rem; display: grid; grid-template-columns: repeat(8, auto); gap: 0.4rem 0; place-content: center space-between; }
 
 .tally span {

@@ -1,5 +1,5 @@
 import test_tabs { BrowserTab, css }
-import ./player { Player, after_evening, at_first_hiccup, moves, start }
+import ./player { Player, after_evening, after_plan, at_first_hiccup, moves, start }
 
 with test_tabs
 
@@ -87,35 +87,23 @@ test "with nothing danced, there's nothing to chart" {
   expect player.tab.texts(css(".stamp")) == ["Could be luck", "Could be luck"]
 }
 
-test "five lucky habits make fifteen right guesses, which don't beat luck" {
+test "six lucky habits make fifteen right guesses or more, which don't beat luck" {
   set_time_limit(120s)
-  var player = start(), habits = Map<Text, Text>()
-  for round in 1..=4 {
-    if round > 1 { player.go("Start round {round}") }
-    while player.tab.is_visible("Pause") {
-      if not player.is_hiccup() {
-        player.answer()
-        continue
-      }
-
-      last_two = player.heard.last_items(2).list()
-      right = player.expected()
-      wrong = moves.filter(move => move != right and move != last_two[1])[0]
-      fancy = if habits.size < 5 { right } else { wrong }
-      player.guess(habits.get_or_insert(last_two.join(" "), fancy))
-    }
-  }
-
+  player = after_plan(:habit(6))
   tab = player.tab
-  tab.click("Hear him out")
-  player.tell("They seemed random")
+  player.hear_him_out()
+  points = player.times_asked().values()[..6].sum()
   expect tab.texts(css("h1")) == ["Your feet aren't telling."]
-  expect tab.texts(css(".guesses h2")) == ["15 of 24 hiccups guessed right"]
+  expect points >= 15 and tab.texts(css(".guesses h2")) == ["{points} of 24 hiccups guessed right"]
   expect tab.texts(css(".guesses .stamp")) == ["Could be luck"]
-  expect tab.texts(css(".guesses .bar")) == ["19 or more beats luck"]
-
-  // Of the 6,561 habits, 577 match five rules or more.
-  expect tab.has_text(css(".guesses"), "higher. Luck alone gets 15 or more on about 1 night in 11.")
+  var bar = 15
+  while player.habits_reaching(bar) * 250 > 6561 { bar += 1 }
+  expect tab.texts(css(".guesses .bar")) == ["{bar} or more beats luck"]
+  nights = 6561 / player.habits_reaching(points)
+  expect tab.has_text(
+    css(".guesses"),
+    "higher. Luck alone gets {points} or more on about 1 night in {nights}.",
+  )
   expect tab.has_text(css("aside"), "happens to fit most of his rules, we can't tell")
 }
 

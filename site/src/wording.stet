@@ -78,6 +78,9 @@ pub fn in_words(count: Int) -> Text {
     4 => "four"
     5 => "five"
     6 => "six"
+    7 => "seven"
+    8 => "eight"
+    9 => "nine"
     else => "{count}"
   }
 }

@@ -5,9 +5,7 @@ spec fn visits(cues: [Cue], place: Int) -> Int { cues.count(cue => cue.place == 
 // The caller leaves each place as often as he comes to it, except for where he starts and stops.
 proof fn leaves_as_often_as_he_comes(pattern: Pattern, start: Place, cues: [Cue], place: Place) {
   require is_walk(pattern, start, cues)
-  claim visits(cues, next_place(place))
-      - times_from(cues, :slip, twin(place))
-      + times_from(cues, :slip, place)
+  claim visits(cues, next_place(place)) - slips_from(cues, twin(place)) + slips_from(cues, place)
     == visits(cues, place) + Int(start == place) - Int(place_after(start, cues) == place)
 
   if cues.size > 0 {
@@ -36,7 +34,7 @@ proof fn calls_are_visits(pattern: Pattern, start: Place, cues: [Cue]) {
 
 proof fn whole_laps_are_even(pattern: Pattern, start: Place, cues: [Cue]) {
   require is_walk(pattern, start, cues) and cues.size % place_count == 0
-  require every origin in 0..place_count { times_from(cues, :slip, origin) == 1 }
+  require every origin in 0..place_count { slips_from(cues, origin) == 1 }
   claim every call: Call { times_called(cues, call) * 4 == cues.size }
 
   calls_are_visits(pattern, start, cues)
@@ -54,11 +52,11 @@ proof fn whole_laps_are_even(pattern: Pattern, start: Place, cues: [Cue]) {
 
 proof fn part_of_a_round_is_close(pattern: Pattern, start: Place, round: [Cue], heard: Int) {
   require is_walk(pattern, start, round) and 0 <= heard <= round.size
-  require every origin in 0..place_count { times_from(round, :slip, origin) == 1 }
+  require every origin in 0..place_count { slips_from(round, origin) == 1 }
   claim is_within(round[..heard], 6)
 
   cues = round[..heard]
-  prove every origin in 0..place_count { 0 <= times_from(cues, :slip, origin) <= 1 }
+  prove every origin in 0..place_count { 0 <= slips_from(cues, origin) <= 1 }
   calls_are_visits(pattern, start, cues)
   leaves_as_often_as_he_comes(pattern, start, cues, 0)
   leaves_as_often_as_he_comes(pattern, start, cues, 1)
@@ -69,11 +67,6 @@ proof fn part_of_a_round_is_close(pattern: Pattern, start: Place, round: [Cue], 
   leaves_as_often_as_he_comes(pattern, start, cues, 4)
   leaves_as_often_as_he_comes(pattern, start, cues, 5)
   leaves_as_often_as_he_comes(pattern, start, cues, 6)
-}
-
-proof fn order_is_no_matter(cues: [Cue], round: Int, before: [Surprise], after: [Surprise]) {
-  require is_permutation(after, before) and is_on_course(cues, round, before)
-  claim is_on_course(cues, round, after)
 }
 
 // Whether the cues are all the rounds before `next`, and each of those is fair.
