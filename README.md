@@ -17,7 +17,14 @@ The owner has settled these four.
 1. **The times allow for any gain on an overdue call,** since a false claim is worse than a miss. So they miss many who lose only a little time at a slip. Without the allowance, up to 5% of those who only expect the overdue call would pass.
 2. **There are 20 rings.** Someone who comes with a fixed habit of guessing can pass if it fits six or more of Jeb's eight rules, depending on which ones he asks. About 5% of such habits fit seven rules of some ring, and pass on about 1 night in 30, or at worst 1 in 17.
 3. **There's no allowance for a knack for runs of three keys.** Races match only the last two, so fingers that happen to suit Jeb's rules can pass for learning. With random quirks of up to 150 ms, about 0.8% pass without an encore, and 1.1% with it.
-4. **There's no allowance for expecting the calls that Jeb has used least lately.** A ring of eight mostly gives just those calls, so one evening can't tell this leaning from learning. Each card that's stamped "Beats luck" says so.
+4. **There's no allowance for expecting the calls that Jeb has used least lately.** A ring of eight mostly gives just those calls, so one evening can't tell this leaning from learning. Each card that's stamped "Beats luck" says so. Of 1,000 made-up players who lean that way and learn nothing, this many pass without an encore, and with it:
+
+   | Calls remembered | Guessing the one heard least | Taking 60 ms longer for each hearing, with up to 150 ms of noise |
+   |-|-|-|
+   | 5 | 96, and 112 | 22, and 28 |
+   | 6 | 76, and 95 | 23, and 32 |
+   | 7 | 968, and all 1,000 | 205, and 358 |
+   | 8 | 5, and 5 | 4, and 4 |
 
 The ending states the last three as exceptions to its 1 night in 100.
 
@@ -29,7 +36,7 @@ Each hiccup's rule is drawn afresh, so no call is ever "due" to be the answer, a
 
 The ending asks what you noticed, shows the ring, and looks for two signs that you learned it.
 
-- **Guesses.** A call never comes twice running, so luck gets one hiccup in three. Without an encore, it takes 15 of the 24 to beat that, even if you leave early. But a rule is asked three times on average, and one lucky habit can score each time. Your score also has to beat what your own guesses would get if each rule's answer were drawn at random. That raises the bar to 20 or so for someone who always answers a rule the same way.
+- **Guesses.** A call never comes twice running, so luck gets one hiccup in three. Without an encore, it takes 15 of the 24 to beat that, even if you leave early. But a rule is asked three times on average, and one lucky habit can score each time. Your score also has to beat what your own guesses would get if each rule's answer were drawn at random. That raises the bar to 21 or so for someone who always answers a rule the same way.
 - **Times.** Slips after the first round are raced against the ordinary calls of their round that took the same key after the same key. Slips tend to come early, so races are left out until the slip comes first in exactly half of each round's. The score is the number of races in which you were over 5 ms slower on the slip. Times run until the right key, and leave out paused calls and the two after a slip, a hiccup or a rest. People expect the *overdue* call, which has gone longest unheard, and four of the rules give it against two of the slips. So your score also has to beat a luck that gives a race to the overdue call whenever just one of its two is.
 
 What you say that you noticed changes how learning is described, and never whether it's claimed. If you name six rules or more and beat luck on neither score, the ending says how many you named, and that your guesses and times could still be luck.

@@ -285,18 +285,25 @@ test "a habit that's kept to only some of the time passes at most 1 time in 200"
 }
 
 // Returns the hiccups of a player who leaves out the call just heard, and guesses the one that
-// `rank` puts lowest. That's given the answers to earlier hiccups, and ties are broken at random.
-fn remembering(program: Program, seed: Int, rank: fn([Call], Call) -> Int) -> List<Step> {
-  var steps = List<Step>(), answers = List<Call>(), rng = random.stream(seed, 1)
+// `rank` puts lowest. That's given the hiccup's position, and ties are broken at random.
+fn choosing(program: Program, seed: Int, rank: fn(Int, Call) -> Int) -> List<Step> {
+  var steps = List<Step>(), rng = random.stream(seed, 1)
   for at, cue in program.cues {
     if cue.kind != :hiccup { continue }
     var choices = Call.all.filter(call => call != program.cues[at - 1].call)
     rng.shuffle(edit choices)
-    steps.push(Step { cue, first_key: choices.min_by(call => rank(answers, call)), ms: 500 })
-    answers.push(cue.call)
+    steps.push(Step { cue, first_key: choices.min_by(call => rank(at, call)), ms: 500 })
   }
 
   steps
+}
+
+// Here `rank` is given just the answers to earlier hiccups.
+fn remembering(program: Program, seed: Int, rank: fn([Call], Call) -> Int) -> List<Step> {
+  hiccups =
+    List.filled_by(program.cues.size, at => at).filter(at => program.cues[at].kind == :hiccup)
+  answers = hiccups.map(at => program.cues[at].call)
+  choosing(program, seed, (at, call) => rank(answers[..hiccups.count(it => it < at)], call))
 }
 
 fn passes_by_guesses(players: Int, steps_for: fn(Program, Int) -> List<Step>) -> Passes {
@@ -542,4 +549,37 @@ fn quirky(seed: Int, most: Int) -> List<Step> {
 test "quirks of up to 100 ms on each run of three keys pass at most 1 time in 200" {
   set_time_limit(240s)
   expect passes_by_times(2000, seed => quirky(seed, 100)).with_encore <= 10
+}
+
+// These two measure the leaning that the ending owns up to, so that README.md's rates stay true.
+
+fn times_heard_lately(cues: [Cue], call: Call, memory: Size) -> Int {
+  cues.last_items(memory).count(cue => cue.call == call)
+}
+
+test "guessing the call that's been heard least lately passes on this many evenings of 1,000" {
+  set_time_limit(240s)
+  (memory, without_encore, with_encore) = each((5, 96, 112), (6, 76, 95), (7, 968, 1000), (8, 5, 5))
+  passes = passes_by_guesses(1000, (program, seed) => {
+    choosing(program, seed, (at, call) => times_heard_lately(program.cues[..at], call, memory))
+  })
+
+  expect passes == Passes { without_encore, with_encore }
+}
+
+test "and so does being 60 ms slower for each time that a call has been heard lately" {
+  set_time_limit(240s)
+  (memory, without_encore, with_encore) = each((5, 22, 28), (6, 23, 32), (7, 205, 358), (8, 4, 4))
+  passes = passes_by_times(1000, seed => {
+    var steps = List<Step>(), rng = random.stream(seed, 1)
+    cues = Program(seed).cues
+    for at, cue in cues {
+      ms = 350 + 60 * times_heard_lately(cues[..at], cue.call, memory) + rng.below(151)
+      steps.push(Step { cue, first_key: cue.call, ms })
+    }
+
+    steps
+  })
+
+  expect passes == Passes { without_encore, with_encore }
 }
