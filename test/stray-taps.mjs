@@ -2,6 +2,7 @@
 // A tap that's meant for a pad never makes a choice.
 import assert from "node:assert/strict";
 import { withPage } from "./support/page.mjs";
+import { isInside, overlap, tour } from "./support/tour.mjs";
 
 const screen = () => document.querySelector("main").innerText;
 
@@ -38,4 +39,24 @@ await withPage(async page => {
     await page.tap(...middleAndCorners(encore)[0]);
     assert.match(await page.run(screen), /Round 5 of 7/);
   }
+
+  // Whatever the hall shows, the pads stay put and no other button comes near them. Nothing scrolls,
+  // which would move them too.
+  const places = new Map();
+  await tour(page, async (window, where) => {
+    const { pads, buttons, scrolling } = await page.run(() => ({
+      pads: player.boxes(".pad"),
+      buttons: player.boxes("button:not(.pad)"),
+      scrolling: [...document.querySelectorAll("html, .hall > footer, dialog")]
+        .filter(it => it.scrollHeight > it.clientHeight || it.scrollWidth > it.clientWidth)
+        .map(it => it.localName),
+    }));
+
+    const size = JSON.stringify(window);
+    if (!places.has(size)) places.set(size, pads);
+    assert.deepEqual(pads, places.get(size), `${where}, the pads moved`);
+    assert.deepEqual(scrolling, [], `${where}, the ${scrolling} scrolls`);
+    assert.ok([...pads, ...buttons].every(box => isInside(box, window)), `${where}, a button is off the screen`);
+    assert.ok(!buttons.some(button => pads.some(pad => overlap(button, pad, 8))), `${where}, a button is by a pad`);
+  });
 });

@@ -23,19 +23,24 @@ function serve(request, response) {
 function addPlayer() {
   const realTimeout = setTimeout.bind(window);
   const timers = new Map();
-  let now = 0, lastId = 0;
+  let now = 0, lastId = 0, draws = 0;
   performance.now = () => now;
   window.setTimeout = (run, ms = 0) => (timers.set(++lastId, { run, at: now + ms }), lastId);
   window.clearTimeout = id => timers.delete(id);
   window.requestAnimationFrame = () => 0;
 
+  // Every evening is the same one.
+  crypto.getRandomValues = numbers => numbers.fill(++draws);
+
   const settle = () => scheduler.yield();
   const find = selector => document.querySelector(selector);
   const keys = { "Circle": "d", "Swing": "f", "Star": "j", "Do-si-do": "k" };
   window.player = {
+    moves: Object.keys(keys),
     heard: [],
     lit: () => find(".pad.lit")?.ariaLabel,
-    isHiccup: () => find(".speech").textContent === "Hic!",
+    speech: () => find(".speech").textContent,
+    isHiccup: () => player.speech() === "Hic!",
     isDancing: () => find(".round") !== null,
 
     async start() {
