@@ -4,9 +4,12 @@ A five-minute square dance for four fingers, sometimes with a four-minute encore
 
     stet run --watch    # serves it at http://127.0.0.1:8080
     stet test           # checks the code and runs its tests
+    stet test --scripts # also tries the built site on many screens, in Chromium
     stet release        # writes the site to site/dist
 
 Press D, F, J and K, or ← ↓ ↑ →, or tap the pads. When Jeb hiccups, guess. Escape pauses, and so does leaving the window. From a pause you can leave early and skip to the ending. Nothing is saved or sent, so a reload starts a new evening. The browser asks first, from your first answer until the ending.
+
+The pads stay where they are all evening, and no other button is ever put in their places, so a late tap chooses nothing. That holds on screens of 320 × 568 and larger, either way up.
 
 It's written in Stet, whose pages are experimental. It needs Node 22.15 or later to serve, and has only been tried in Chromium.
 
@@ -127,6 +130,9 @@ The page pictures luck as a set of dice, and counts exactly how many of their ro
 Leaving the encore partway never lowers the 27, but the other bars are worked out from what was danced. So two more tests have players leave at the moment that suits them best. With both tries, 4 to 13 of 4,000 blind or part-habit guessers pass if they can leave after any guess. Of 1,000 who only expect the overdue call, 2 pass if they can leave after any slip.
 
 The 1 night in 100 doesn't hold for every way of playing, and the limits above give the three exceptions that are known. Three other habits are tested, and don't pass: guessing the overdue call, going back to the call before last, and carrying on across the keys.
+
+**A tap that's meant for a pad never makes a choice.**
+- Only tested, by scripts in test/ that drive Chromium as a touch screen: on 32 screens, through seven rounds, the pads never move, no other button comes within 8 px of them, and nothing scrolls. No real phone has been tried.
 
 It hasn't been tried on real people, so how many of them show learning in one evening isn't known. The tests run the sound's code and count its stumbles, but nobody has listened to it. The compiler checks that the page never uses the browser's storage.
 

@@ -34,6 +34,13 @@ button.go {
 
 button.go:hover { background: #fff; }
 
+/* A question asked during a pause sits over the stage, so that its buttons aren't where the pads are. */
+dialog { margin-block-start: 0.5rem; }
+
+@media (max-height: 34rem) {
+  dialog { width: 40rem; padding-block: 0.75rem; font-size: 0.9rem; }
+}
+
 .call-chip {
   display: inline-flex;
   align-items: baseline;

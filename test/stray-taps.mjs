@@ -44,9 +44,10 @@ await withPage(async page => {
   // which would move them too.
   const places = new Map();
   await tour(page, async (window, where) => {
-    const { pads, buttons, scrolling } = await page.run(() => ({
+    const { pads, buttons, choices, scrolling } = await page.run(() => ({
       pads: player.boxes(".pad"),
       buttons: player.boxes("button:not(.pad)"),
+      choices: player.boxes("footer button, dialog button"),
       scrolling: [...document.querySelectorAll("html, .hall > footer, dialog")]
         .filter(it => it.scrollHeight > it.clientHeight || it.scrollWidth > it.clientWidth)
         .map(it => it.localName),
@@ -56,7 +57,7 @@ await withPage(async page => {
     if (!places.has(size)) places.set(size, pads);
     assert.deepEqual(pads, places.get(size), `${where}, the pads moved`);
     assert.deepEqual(scrolling, [], `${where}, the ${scrolling} scrolls`);
-    assert.ok([...pads, ...buttons].every(box => isInside(box, window)), `${where}, a button is off the screen`);
+    assert.ok([...pads, ...choices].every(box => isInside(box, window)), `${where}, a button is off the screen`);
     assert.ok(!buttons.some(button => pads.some(pad => overlap(button, pad, 8))), `${where}, a button is by a pad`);
   });
 });

@@ -1,6 +1,9 @@
+/* The footer's height doesn't depend on what's in it. Otherwise a rest would push the pads up, and
+   put a button under a thumb that's still keeping the beat. */
 .hall {
+  --footer-height: 11.5rem;
   display: grid;
-  grid-template-rows: 3.5rem minmax(9rem, min(100vw, 44rem)) auto minmax(6.5rem, auto);
+  grid-template-rows: 3.5rem minmax(9rem, min(100vw, 44rem)) auto var(--footer-height);
   grid-template-columns: minmax(0, 1fr);
   align-content: start;
   height: 100dvh;
@@ -42,11 +45,14 @@ h1 {
 footer {
   display: flex;
   flex-wrap: wrap;
-  place-content: center;
-  align-items: center;
-  gap: 0.9rem 1.5rem;
-  padding: 0.75rem 1rem;
+  place-content: safe center;
+  align-items: safe center;
+  gap: 0.6rem 1.5rem;
+  padding: 0.75rem 1rem 0.5rem;
+  overflow: auto;
 }
+
+footer button { flex: none; }
 
 footer p {
   max-width: 31rem;
@@ -64,10 +70,24 @@ footer strong, .prompt, .streak b { color: var(--paper); }
   .for-keys { display: none; }
 }
 
+@media (max-width: 34rem) {
+  footer { font-size: 0.9rem; }
+}
+
+@media (min-width: 48rem) {
+  .hall { --footer-height: 6.5rem; }
+  footer { flex-wrap: nowrap; }
+}
+
 /* A phone on its side needs all the height that it can spare for the stage. */
 @media (max-height: 30rem) {
-  .hall { grid-template-rows: 2.25rem minmax(8rem, 1fr) auto minmax(4rem, auto); }
+  .hall { grid-template-rows: 2.25rem minmax(8rem, 1fr) auto var(--footer-height); }
   h1 { font-size: 1.05rem; }
   .stage { margin-bottom: 0.4rem; }
-  footer { padding-block: 0.25rem; font-size: 0.8rem; }
+  footer { padding-block: 0.5rem 0.25rem; font-size: 0.8rem; line-height: 1.2; }
+}
+
+@media (max-height: 30rem) and (min-width: 28rem) {
+  .hall { --footer-height: 4.75rem; }
+  footer { flex-wrap: nowrap; column-gap: 1rem; }
 }

@@ -1,11 +1,10 @@
 // Takes the page through everything that the hall can show, on many screens.
 
 // These have the smallest screens, and those on each side of where the layout changes.
-const sides = [320, 331, 360, 375, 414, 480, 481, 544, 545, 568, 640, 667, 844, 1280];
-export const sizes = [
-  ...sides.filter(side => side < 568).flatMap(side => [[side, 568], [568, side]]),
+const sizes = [
+  ...[320, 331, 360, 375, 414, 480, 481, 544, 545].flatMap(side => [[side, 568], [568, side]]),
   [568, 568], [640, 360], [667, 331], [667, 375], [375, 667], [844, 390], [390, 844],
-  [1280, 320], [320, 1280], [1280, 720],
+  [767, 481], [768, 481], [768, 545], [768, 1024], [1280, 320], [320, 1280], [1280, 720],
 ];
 
 export const overlap = (a, b, margin = 0) =>
