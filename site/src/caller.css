@@ -2,15 +2,20 @@
 .speech {
   position: absolute;
   inset: 17cqh auto auto calc(50% - 11cqh);
+  display: grid;
   width: 59cqh;
-  height: 27cqh;
+  min-height: 27cqh;
+}
+
+/* On a stage this low his words stop shrinking, so the bubble takes the room that's beside it. */
+@container (max-height: 280px) {
+  .speech { width: min(14rem, 50% + 11cqh - 0.5rem); min-height: max(27cqh, 3.25rem); }
 }
 
 .speech p {
   position: relative;
   display: grid;
   place-items: center;
-  height: 100%;
   margin: 0;
   padding: 0 3.5cqh;
   border-radius: 6cqh;
@@ -32,9 +37,9 @@
   clip-path: polygon(0 60%, 100% 0, 100% 100%);
 }
 
-.chatter { font-size: 4.3cqh; line-height: 1.25; }
-.shout { font-size: 7.2cqh; font-weight: 700; line-height: 1.1; }
-.speech .hiccup { font-size: 15cqh; font-style: italic; rotate: -5deg; }
+.chatter { font-size: max(4.3cqh, 12px); line-height: 1.25; }
+.shout { font-size: max(7.2cqh, 16px); font-weight: 700; line-height: 1.1; }
+.speech .hiccup { font-size: max(15cqh, 28px); font-style: italic; rotate: -5deg; }
 
 .arm { transform-origin: 28px -98px; rotate: 28deg; transition: rotate 0.12s; }
 .arm.raised { rotate: 0deg; }
