@@ -7,9 +7,9 @@ A five-minute square dance for four fingers, sometimes with a four-minute encore
     stet test --scripts # also tries the built site on many screens, in Chromium
     stet release        # writes the site to site/dist
 
-Press D, F, J and K, or ← ↓ ↑ →, or tap the pads. When Jeb hiccups, guess. Escape pauses, and so does leaving the window. From a pause you can leave early and skip to the ending. Nothing is saved or sent, so a reload starts a new evening. The browser asks first, from your first answer until the ending.
+Press D, F, J and K, or ← ↓ ↑ →, or tap the pads. The letters go by what a key types, so a keyboard layout without D, F, J and K needs the arrows or the pads. When Jeb hiccups, guess. Escape pauses, and so does leaving the window. From a pause you can leave early and skip to the ending. Nothing is saved or sent, so a reload starts a new evening. The browser asks first, from your first answer until the ending.
 
-The pads stay where they are all evening, and no other button is ever put in their places, so a late tap chooses nothing. All that Jeb says is at least 12 px, whole, and clear of the pads and buttons. Both hold on screens of 320 × 568 and larger, either way up.
+The pads stay where they are all evening, and no other button is ever put in their places, so a late tap chooses nothing. All that Jeb says is at least 12 px, whole, and clear of the pads and buttons. Both hold on screens of 320 × 568 and larger, either way up. In high contrast, the lit pad swaps the screen's two colors, and a missed one has a thick dashed edge.
 
 It's written in Stet, whose pages are experimental. It needs Node 22.15 or later to serve, and has only been tried in Chromium.
 
@@ -131,8 +131,9 @@ Leaving the encore partway never lowers the 27, but the other bars are worked ou
 
 The 1 night in 100 doesn't hold for every way of playing, and the limits above give the three exceptions that are known. Three other habits are tested, and don't pass: guessing the overdue call, going back to the call before last, and carrying on across the keys.
 
-**A tap that's meant for a pad never makes a choice.**
+**A tap that's meant for a pad never makes a choice, and the hall can be read.**
 - Only tested, by scripts in test/ that drive Chromium as a touch screen: on 32 screens, through seven rounds, the pads never move, no other button comes within 8 px of them, and nothing scrolls. The same tour measures each of Jeb's lines. No real phone has been tried.
+- Only tested, from pictures with forced colors on, in both schemes: just the lit pad stands out, and alike for a slip. A stumble changes just its own pad, and none stands out at a hiccup. The ending's drawings in that mode were only checked by eye.
 
 It hasn't been tried on real people, so how many of them show learning in one evening isn't known. The tests run the sound's code and count its stumbles, but nobody has listened to it. The compiler checks that the page never uses the browser's storage.
 

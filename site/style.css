@@ -77,6 +77,11 @@ dialog { margin-block-start: 0.5rem; }
 .sheet :is(div:has(> table), table, tr, th, td) { background: var(--paper); }
 .sheet :is(h1, h2, h3, p, figure) { margin: 0; }
 
+/* The drawings are in ink, which would be lost on high contrast's black. */
+@media (forced-colors: active) {
+  .sheet svg[role] { forced-color-adjust: none; background: var(--paper); color: var(--ink); }
+}
+
 .sheet h2 { font: 700 clamp(1.6rem, 3.5vw, 2.1rem) / 1.15 var(--font-heading); }
 
 .eyebrow {

@@ -58,3 +58,17 @@ kbd {
 @media (hover: none), (max-width: 34rem) {
   kbd { display: none; }
 }
+
+/* High contrast replaces the pads' colors, so the lit one swaps the two that are left. */
+@media (forced-colors: active) {
+  .pad.lit {
+    forced-color-adjust: none;
+    border-color: CanvasText;
+    background: CanvasText;
+    color: Canvas;
+    box-shadow: none;
+  }
+
+  .pad.missed { border: 4px dashed GrayText; color: GrayText; }
+  kbd { forced-color-adjust: auto; }
+}
