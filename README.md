@@ -139,7 +139,7 @@ It hasn't been tried on real people, so how many of them show learning in one ev
 
 ## The code
 
-It's all in site/src.
+It's all in site/src, apart from the scripts in test/. Those are JavaScript, since a page test can't read the size of type or turn on forced colors.
 
 | Part | Files |
 |-|-|

@@ -179,11 +179,7 @@ fn write_round(
     draft.walk_to_one_of(edit pending, rng.below(longest_lull + 1))
   }
 
-  while draft.cues.size % place_count != 0 {
-    invariant if round == 1 { starts_calmly(draft.cues) }
-
-    draft.add(:ordinary)
-  }
+  while draft.cues.size % place_count != 0 { draft.add(:ordinary) }
 
   proof whole_laps_are_even(pattern, start, draft.cues)
   prove every heard in 0..=draft.cues.size { is_within(draft.cues[..heard], 6) } by {

@@ -99,7 +99,7 @@ export async function withPage(use) {
   await once(server, "listening");
   const profile = mkdtempSync(join(tmpdir(), "feet-"));
   const chromium = spawn(
-    process.env.CHROME_PATH ?? "chromium",
+    process.env.CHROME ?? process.env.CHROME_PATH ?? "chromium",
     ["--headless", "--no-sandbox", "--remote-debugging-pipe", `--user-data-dir=${profile}`],
     { stdio: ["ignore", "ignore", "ignore", "pipe", "pipe"], timeout: 300_000 },
   );
