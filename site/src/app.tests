@@ -1,5 +1,5 @@
 import test_tabs { css, open_tab, wait }
-import ./player { Player, at_first_hiccup, moves, other_than, start }
+import ./player { Player, at_first, other_than, start }
 
 with test_tabs
 
@@ -35,11 +35,11 @@ test "the moves work with the sound on and off" {
 
 test "the band plays through a cheer, a stumble and a hiccup" {
   set_time_limit(240s)
-  var player = at_first_hiccup()
+  var player = at_first(:hiccup)
   player.tab.click("Turn sound on")
   player.guess(player.expected())
   player.press(other_than(player.lit() else ""))
-  while not player.is_hiccup() { player.answer() }
+  player.dance_to(:hiccup)
   expect player.tab.browser_messages().is_empty()
 }
 
@@ -79,7 +79,7 @@ test "a reload asks first from the first answer until the ending, and at no othe
   var player = start()
   if stage != :unanswered { player.answer() }
   if stage == :paused { player.tab.click("Pause") }
-  if stage == :resting { player.dance_round() }
+  if stage == :resting { player.dance_through(1) }
   if stage is :asking | :ended | :started_over { player.leave_early() }
   if stage is :ended | :started_over { player.tell("They seemed random") }
   if stage == :started_over { player.tab.click("Dance again") }
@@ -87,44 +87,19 @@ test "a reload asks first from the first answer until the ending, and at no othe
   expect player.tab.browser_messages().has("Leave site?") == (stage is :paused | :resting | :asking)
 }
 
-// Dances a round in few steps, since each is slow in a real browser. Every guess is wrong.
-fn hurry_through_round(player: Player) {
-  var last = ""
-  loop {
-    words = player.tab.texts(css(".speech"))[0]
-    if words == "Hic!" {
-      player.press(last)
-      continue
-    }
-
-    last = moves.first_where(move => words.contains(move) or words.contains(move.lower_ascii()))
-      else return
-    player.press(last)
-    wait(240ms)
-  }
-}
-
 test "the offer and the ending of seven rounds fit a small phone" {
   set_time_limit(15m)
-  player = start()
+  var player = start()
   tab = player.tab
   tab.resize(360, 640)
-  for round in 1..=7 {
-    if round == 5 {
-      for button in tab.bounding_boxes(css("footer button")) {
-        expect button.x >= 0.0
-          and button.x + button.width <= 360.0
-          and button.y + button.height <= 640.0
-      }
-    }
-
-    if round > 1 {
-      player.go(if round == 5 { "Dance the encore" } else { "Start round {round}" })
-    }
-
-    hurry_through_round(player)
+  player.dance_through(4, it => it.answer(0))
+  for button in tab.bounding_boxes(css("footer button")) {
+    expect button.x >= 0.0
+      and button.x + button.width <= 360.0
+      and button.y + button.height <= 640.0
   }
 
+  player.dance_through(7, it => it.answer(0))
   player.hear_him_out()
   tab.click(css("summary"))
   expect tab.count(css(".quilts figure")) == 7

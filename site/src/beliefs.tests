@@ -1,11 +1,11 @@
 import test_tabs { css }
-import ./player { at_first_hiccup, moves }
+import ./player { at_first, moves }
 
 with test_tabs
 
 test "each rule has its own guesses and its own answer beside it" {
   set_time_limit(120s)
-  var player = at_first_hiccup()
+  var player = at_first(:hiccup)
   tab = player.tab
   guessed = "{player.heard.last_items(2).join(" ")} → {player.expected()}"
   player.guess(player.expected())

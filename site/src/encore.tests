@@ -1,5 +1,5 @@
 import test_tabs { css, wait }
-import ./player { Plan, Player, after_plan, fourteen_right, right_then_wrong, start }
+import ./player { Player, after_round, fourteen_right, start }
 
 with test_tabs
 
@@ -15,7 +15,7 @@ fn expect_no_hint(player: Player) {
 
 test "someone whose guesses beat luck isn't offered the encore" {
   set_time_limit(120s)
-  player = after_plan(:in_turn(right_then_wrong(15, 9)))
+  player = after_round(4, :right_at_first(15, 0))
   tab = player.tab
   expect not is_at_offer(player) and not tab.screen().contains("three more")
   expect tab.is_focused("Hear him out")
@@ -27,18 +27,13 @@ test "someone whose guesses beat luck isn't offered the encore" {
 
 test "nor is someone whose times beat it" {
   set_time_limit(120s)
-  var player = start()
-  for round in 1..=4 {
-    if round > 1 { player.go("Start round {round}") }
-    player.dance_round(slip_cost: 90)
-  }
-
+  player = after_round(4, slip_cost: 90)
   expect not is_at_offer(player) and player.tab.is_visible("Hear him out")
 }
 
 test "declining the encore leads to the four-round ending" {
   set_time_limit(120s)
-  player = after_plan(fourteen_right())
+  player = after_round(4, fourteen_right)
   tab = player.tab
   expect tab.texts(css("footer button")) == ["Dance the encore", "Hear him out"]
   expect tab.has_text(css(".speech"), "three more rounds")
@@ -62,14 +57,11 @@ test "the encore is three more rounds, each with its own banter, and then the qu
   var player = start(), banter = Set<Text>()
   tab = player.tab
   for round in 1..=7 {
-    if round > 1 {
-      player.go(if round == 5 { "Dance the encore" } else { "Start round {round}" })
-    }
-
+    if round > 1 { player.start_next_round() }
     expect tab.is_visible("Round {round} of {if round <= 4 { 4 } else { 7 }}")
     expect tab.count(css(".bulb.lit")) == 0
     expect_no_hint(player)
-    player.dance_round()
+    player.dance_through(round)
     expect tab.has_text(css("footer"), "Round {round}: ")
     expect is_at_offer(player) == (round == 4)
     expect_no_hint(player)
@@ -83,20 +75,14 @@ test "the encore is three more rounds, each with its own banter, and then the qu
 
 test "a pause just after round 4's last call still brings the offer, which the keys don't answer" {
   set_time_limit(120s)
-  var player = after_plan(fourteen_right(), last_round: 3)
-  player.go("Start round 4")
-  while player.tab.is_visible("Pause") {
-    if player.is_hiccup() {
-      player.guess(copy player.heard[player.heard.size - 1])
-      continue
-    }
-
-    call = player.lit() else panic("no move is lit")
-    player.press(call)
-    player.heard.push(call)
-    player.tab.press("escape")
-    if player.tab.is_visible("Keep dancing") { player.go("Keep dancing") }
-  }
+  var player = after_round(3, fourteen_right)
+  player.dance_through(4, it => {
+    call = it.lit() else panic("no move is lit")
+    it.press(call)
+    it.heard.push(call)
+    it.tab.press("escape")
+    if it.tab.is_visible("Keep dancing") { it.go("Keep dancing") }
+  })
 
   for key in ["d", "f", "j", "k", "escape"] { player.tab.press(key) }
   wait(1m)
@@ -105,10 +91,9 @@ test "a pause just after round 4's last call still brings the offer, which the k
 
 test "someone who leaves in round 4 gets no offer, and keeps the bar of four rounds" {
   set_time_limit(120s)
-  wrong = Plan.in_turn(right_then_wrong(0, 24))
-  var player = after_plan(wrong, last_round: 3)
-  player.go("Start round 4")
-  while player.guesses.size < 20 { player.follow(wrong) }
+  var player = after_round(3)
+  player.start_next_round()
+  while player.guesses.size < 20 { player.take_turn() }
   player.leave_early()
   expect not is_at_offer(player)
   player.tell("They seemed random")
@@ -118,12 +103,11 @@ test "someone who leaves in round 4 gets no offer, and keeps the bar of four rou
 
 test "the encore can be paused and left" {
   set_time_limit(120s)
-  var player = after_plan(fourteen_right())
+  var player = after_round(4, fourteen_right)
   tab = player.tab
-  player.go("Dance the encore")
+  player.start_next_round()
   call = player.lit() else panic("no move is lit")
-  tab.press("escape")
-  player.go("Keep dancing")
+  player.pause_and_go_on()
   expect player.lit() == call and tab.is_visible("Round 5 of 7")
   tab.click("Pause")
   tab.click("Leave early")
@@ -134,8 +118,8 @@ test "the encore can be paused and left" {
 
 test "a reload asks first at the offer and in the encore" {
   set_time_limit(120s)
-  player = after_plan(fourteen_right())
-  if each(false, true) { player.go("Dance the encore") }
+  var player = after_round(4, fourteen_right)
+  if each(false, true) { player.start_next_round() }
   player.tab.reload()
   expect player.tab.browser_messages() == ["Leave site?"]
 }
@@ -145,13 +129,9 @@ test "a reload asks first at the offer and in the encore" {
 const stricter =
   "The second try has a stricter bar: 1 night in 1,000, where the first had 1 in 250."
 
-fn fourteen_and_then(right: Size) -> Plan {
-  :in_turn(right_then_wrong(14, 10) + right_then_wrong(right, 24 - right))
-}
-
 test "27 of 48 beats luck, the ending has all seven rounds, and the next evening has four" {
   set_time_limit(120s)
-  player = after_plan(fourteen_and_then(13), last_round: 7)
+  player = after_round(7, :right_at_first(14, 13))
   tab = player.tab
   player.hear_him_out()
   expect tab.texts(css("h1")) == ["Your feet already knew."]
@@ -181,7 +161,7 @@ test "27 of 48 beats luck, the ending has all seven rounds, and the next evening
 
 test "26 of 48 could be luck, and there's no second offer" {
   set_time_limit(120s)
-  player = after_plan(fourteen_and_then(12), last_round: 7)
+  player = after_round(7, :right_at_first(14, 12))
   tab = player.tab
   expect not is_at_offer(player)
   player.hear_him_out()
@@ -193,7 +173,7 @@ test "26 of 48 could be luck, and there's no second offer" {
 
 test "a habit that fits six rules is no better for being danced twice as long" {
   set_time_limit(120s)
-  player = after_plan(:habit(6), last_round: 7)
+  player = after_round(7, :habit(6))
   tab = player.tab
   player.hear_him_out()
   expect tab.texts(css("h1")) == ["Your feet aren't telling."]
@@ -211,9 +191,9 @@ test "a habit that fits six rules is no better for being danced twice as long" {
 
 test "someone who leaves the encore partway is held to its whole bar" {
   set_time_limit(120s)
-  player = after_plan(fourteen_and_then(8), last_round: 5)
+  var player = after_round(5, :right_at_first(14, 8))
   tab = player.tab
-  player.go("Start round 6")
+  player.start_next_round()
   player.leave_early()
   player.tell("They seemed random")
   expect tab.texts(css("h1")) == ["Your feet aren't telling."]
@@ -228,7 +208,7 @@ test "someone who leaves the encore partway is held to its whole bar" {
 
 test "even if they leave before its first call" {
   set_time_limit(120s)
-  player = after_plan(fourteen_right())
+  player = after_round(4, fourteen_right)
   tab = player.tab
   tab.click("Dance the encore")
   player.leave_early()
@@ -245,19 +225,11 @@ test "even if they leave before its first call" {
 
 // Guesses every hiccup wrongly and pauses on every slip after the warm-up, up to the offer.
 fn after_pausing_on_slips() -> Player {
-  var player = start()
-  player.dance_round()
-  for round in 2..=4 {
-    player.go("Start round {round}")
-    while player.tab.is_visible("Pause") {
-      if player.kind_of_call() == :slip {
-        player.tab.press("escape")
-        player.go("Keep dancing")
-      }
-
-      player.follow(:habit(0))
-    }
-  }
+  var player = after_round(1, :habit(0))
+  player.dance_through(4, it => {
+    if it.kind_of_call() == :slip { it.pause_and_go_on() }
+    it.answer()
+  })
 
   player
 }
@@ -266,11 +238,8 @@ test "the encore's times can beat luck alone" {
   set_time_limit(120s)
   var player = after_pausing_on_slips()
   tab = player.tab
-  for button in ["Dance the encore", "Start round 6", "Start round 7"] {
-    player.go(button)
-    player.dance_round(slip_cost: 100)
-  }
-
+  player.plan = :always_wrong
+  player.dance_through(7, it => it.answer(slip_cost: 100))
   player.hear_him_out()
   expect tab.texts(css("h1")) == ["Your feet already knew."]
   expect tab.texts(css(".times h2")) == ["100 ms slower when he broke a rule"]

@@ -1,11 +1,11 @@
 import test_tabs { css }
-import ./player { after_evening, after_plan, fourteen_right, start }
+import ./player { after_evening, after_round, fourteen_right, start }
 
 with test_tabs
 
 test "good guesses from someone who noticed nothing" {
   set_time_limit(120s)
-  player = after_evening(guesses_well: true)
+  player = after_evening(:always_right)
   player.tell("They seemed random", known: 2)
   expect player.tab.texts(css("h1")) == ["Your feet already knew."]
   expect player.tab.texts(css(".summary")) == [
@@ -25,7 +25,7 @@ test "slow slips from someone with a hunch" {
 
 test "both signs from someone who can name the rules" {
   set_time_limit(120s)
-  player = after_evening(guesses_well: true, slip_cost: 90)
+  player = after_evening(:always_right, slip_cost: 90)
   player.tell("I'm sure there was a pattern", known: 8)
   expect player.tab.texts(css("h1")) == ["You caught him, head and feet."]
   expect player.tab.has_text(css(".summary"), "24 hiccups, and you slowed down")
@@ -56,7 +56,7 @@ test "leaving at the first call still gives an ending, and then a fresh start" {
 
 test "someone who was sure of a pattern isn't told that they had a hunch" {
   set_time_limit(120s)
-  player = after_evening(guesses_well: true)
+  player = after_evening(:always_right)
   player.tell("I'm sure there was a pattern", known: 5)
   expect player.tab.texts(css("h1")) == ["Your feet knew. Your head was onto him."]
   expect player.tab.texts(css(".summary")) == [
@@ -67,9 +67,9 @@ test "someone who was sure of a pattern isn't told that they had a hunch" {
 test "someone who names six rules or more, but doesn't beat luck, is told how many they named" {
   set_time_limit(240s)
   (known, took_encore) = each((5, false), (6, false), (8, false), (7, true))
-  player = after_plan(fourteen_right())
+  var player = after_round(4, fourteen_right)
   if took_encore {
-    player.go("Dance the encore")
+    player.start_next_round()
     player.leave_early()
   } else {
     player.tab.click("Hear him out")

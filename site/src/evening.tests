@@ -2,7 +2,7 @@
 import clock { FakeRandom }
 import test_tabs { css, wait }
 import ./band { Ear, Speaker }
-import ./player { Player, at_first_hiccup, moves, other_than, start }
+import ./player { Player, at_first, moves, other_than, start }
 
 with test_tabs, Speaker = Ear {}
 
@@ -32,7 +32,7 @@ fn after_wrong_key() -> Player {
 }
 
 fn expect_at_rest(edit player: Player, stumbles: Int) {
-  player.dance_round()
+  player.dance_through(1)
   total = player.heard.size
   expect player.tab.texts(css("footer strong"))
     == ["Round 1: {total - stumbles} of {total} right first time, typically in 400 ms."]
@@ -132,27 +132,28 @@ test "a wrong key just after the right one is ignored" {
 test "a call that's made again after a pause can be brushed" {
   var player = start_aloud()
   for _ in 0..9 { player.answer() }
-  player.tab.press("escape")
-  player.go("Keep dancing")
+  player.pause_and_go_on()
   player.fumble(wrong_moves(player)[0], 400, 450)
   expect Speaker.stumbles == 0 and streak(player) == ["10 in a row"]
 }
 
+fn brush_a_pad(edit player: Player) {
+  call = player.lit() else panic("no move is lit")
+  wait(400ms)
+  player.tab.hover(other_than(call))
+  player.tab.pointer_down()
+  player.tab.pointer_up()
+  wait(50ms)
+  player.tab.press(["left", "down", "up", "right"][moves.find(call) else panic("no such move")])
+  player.heard.push(call)
+  wait(240ms)
+}
+
 test "a wrong pad and then the right arrow is a brush, on every call of a round" {
   set_time_limit(240s)
-  player = start_aloud()
-  var total = 0
-  while player.lit() is some(call) {
-    wait(400ms)
-    player.tab.hover(other_than(call))
-    player.tab.pointer_down()
-    player.tab.pointer_up()
-    wait(50ms)
-    player.tab.press(["left", "down", "up", "right"][moves.find(call) else panic("no such move")])
-    wait(240ms)
-    total += 1
-  }
-
+  var player = start_aloud()
+  player.dance_through(1, brush_a_pad)
+  total = player.heard.size
   expect Speaker.stumbles == 0
   expect player.tab.texts(css("footer strong"))
     == ["Round 1: {total} of {total} right first time, typically in 450 ms."]
@@ -174,7 +175,7 @@ test "one thumb can still be on the wrong pad when the other comes down" {
 
 test "the right key after a wrong guess doesn't mend it, however soon it comes" {
   set_time_limit(120s)
-  var player = at_first_hiccup()
+  var player = at_first(:hiccup)
   player.tab.click("Turn sound on")
   right = player.expected()
   player.press(other_than(right))
@@ -189,7 +190,7 @@ test "the right key after a wrong guess doesn't mend it, however soon it comes" 
 
 test "a wrong key after a wrong guess is that call's second" {
   set_time_limit(120s)
-  player = at_first_hiccup()
+  player = at_first(:hiccup)
   player.tab.click("Turn sound on")
   player.press(other_than(player.expected()))
   wait(400ms)
@@ -201,19 +202,10 @@ test "a wrong key after a wrong guess is that call's second" {
 fn rests_and_ending(is_brushing: Bool) -> List<Text> {
   var player = start_aloud(), screens = List<Text>()
   for round in 1..=7 {
-    if round > 1 {
-      player.go(if round == 5 { "Dance the encore" } else { "Start round {round}" })
-    }
-
-    while player.tab.is_visible("Pause") {
-      if player.is_hiccup() {
-        player.guess(copy player.heard[player.heard.size - 1])
-      } else if is_brushing {
-        player.fumble(wrong_moves(player)[player.heard.size % 3], 320, 400)
-      } else {
-        player.answer(400)
-      }
-    }
+    player.dance_through(round, it => {
+      if not is_brushing { return it.answer(400) }
+      it.fumble(wrong_moves(it)[it.heard.size % 3], 320, 400)
+    })
 
     screens.push(player.tab.screen())
   }

@@ -1,5 +1,5 @@
 import test_tabs { css, wait }
-import ./player { at_first_hiccup, other_than, start }
+import ./player { at_first, other_than, start }
 
 with test_tabs
 
@@ -35,24 +35,24 @@ test "a round lights the bulbs, counts a streak, and ends with its figures" {
   for _ in 0..21 { player.answer(900) }
   expect tab.texts(css(".streak")) == ["20 in a row"]
   bulbs = tab.count(css(".bulb.lit"))
-  player.dance_round()
+  player.dance_through(1)
   total = player.heard.size
   expect bulbs == 21 * 21 / total
   expect tab.texts(css("footer strong"))
     == ["Round 1: {total - 1} of {total} right first time, typically in 400 ms."]
-  player.go("Start round 2")
+  player.start_next_round()
   expect tab.is_visible("Round 2 of 4")
 }
 
 test "a hiccup lights nothing, and a right guess is cheered" {
-  player = at_first_hiccup()
+  player = at_first(:hiccup)
   expect player.lit() is none and player.tab.texts(css(".query")) == ["?", "?", "?", "?"]
   player.press(player.expected())
   expect player.tab.texts(css(".speech")) == ["{player.expected()}! That's the one!"]
 }
 
 test "after a wrong guess, the caller gives the call and waits for it" {
-  player = at_first_hiccup()
+  player = at_first(:hiccup)
   player.press(other_than(player.expected()))
   wait(3s)
   expect player.tab.texts(css(".speech")) == ["Pardon! I meant {player.expected()}!"]
@@ -60,10 +60,9 @@ test "after a wrong guess, the caller gives the call and waits for it" {
 }
 
 test "pausing doesn't buy a second guess" {
-  player = at_first_hiccup()
+  player = at_first(:hiccup)
   player.press(other_than(player.expected()))
-  player.tab.press("escape")
-  player.go("Keep dancing")
+  player.pause_and_go_on()
   expect not player.is_hiccup() and player.lit() == player.expected()
 }
 
@@ -108,11 +107,10 @@ test "a call that was paused has no time" {
   set_time_limit(120s)
   var player = start()
   for _ in 0..48 {
-    player.tab.press("escape")
-    player.go("Keep dancing")
+    player.pause_and_go_on()
     player.answer(2000)
   }
 
-  player.dance_round()
+  player.dance_through(1)
   expect player.tab.has_text(css("footer"), "typically in 400 ms")
 }

@@ -4,21 +4,36 @@ import ./program { Kind }
 
 pub const moves: List<Text> = ["Circle", "Swing", "Star", "Do-si-do"]
 
+// How the player guesses at hiccups. `right_at_first` is right for so many of each try's 24, and
+// then wrong. `habit` always answers a rule the same way, and is right for the first so many rules
+// that it meets.
+pub type Plan =
+  | always_wrong
+  | always_right
+  | right_at_first(in_four_rounds: Int, in_encore: Int)
+  | habit(Int)
+
+// This falls one short of beating luck, and so gets the offer of an encore.
+pub const fourteen_right = Plan.right_at_first(14, 0)
+
 pub data Player {
   tab: BrowserTab,
+  plan: Plan,
+  // The round that's being danced, or at a rest the one that's just over.
+  round: Int = 1,
   // Every call so far, with those that hiccups hid.
   heard: List<Text> = [],
   // The positions in `heard` of the hiccups, and what was guessed there.
   guesses: Map<Int, Text> = Map(),
 }
 
-pub fn start() -> Player {
+pub fn start(plan: Plan = :always_wrong) -> Player {
   tab = open_tab("/")
   tab.set_frame_rate(1)
 
   // Sound needs a real browser, in which a whole evening takes minutes.
   tab.click("Turn sound off")
-  var player = Player { tab }
+  player = Player { tab, plan }
   player.go("Start the dance")
   player
 }
@@ -27,6 +42,17 @@ pub fn start() -> Player {
 pub fn Player.go(self, button: Str) {
   @tab.click(button)
   wait(1200ms)
+}
+
+// Goes on from a rest, and takes the encore if that's the way on.
+pub fn Player.start_next_round(edit self) {
+  @round += 1
+  @go(if @round == 5 { "Dance the encore" } else { "Start round {@round}" })
+}
+
+pub fn Player.pause_and_go_on(self) {
+  @tab.press("escape")
+  @go("Keep dancing")
 }
 
 pub fn Player.lit(self) -> Text? {
@@ -65,9 +91,11 @@ pub fn Player.kind_of_call(self) -> Kind {
   if @is_hiccup() { :hiccup } else if @lit() == @expected() { :ordinary } else { :slip }
 }
 
-pub fn Player.answer(edit self, ms: Int = 400) {
+// `slip_cost` is added to the time if the call is unexpected.
+pub fn Player.answer(edit self, ms: Int = 400, slip_cost: Int = 0) {
   call = @lit() else panic("no move is lit")
   wait(ms * 1ms)
+  if slip_cost > 0 and call != @expected() { wait(slip_cost * 1ms) }
   @press(call)
   @heard.push(call)
   wait(240ms)
@@ -88,67 +116,75 @@ pub fn Player.guess(edit self, move: Str) {
   wait(800ms)
 }
 
-// Dances to the end of the round. `slip_cost` is added to the time of any call that's unexpected.
-// A player who doesn't guess well repeats the last call, which is always wrong.
-pub fn Player.dance_round(edit self, guesses_well: Bool = false, slip_cost: Int = 0) {
-  while @tab.is_visible("Pause") {
-    if @is_hiccup() {
-      @guess(if guesses_well { @expected() } else { copy @heard[@heard.size - 1] })
-    } else {
-      @answer(if @lit() == @expected() { 400 } else { 400 + slip_cost })
+// No call comes twice running, so repeating the last one is sure to be wrong.
+fn Player.wrong_guess(self) -> Text { @heard.last() else panic("no call has been heard") }
+
+fn Player.planned_guess(self) -> Text {
+  match @plan {
+    :always_wrong => @wrong_guess()
+    :always_right => @expected()
+    :right_at_first(in_four_rounds, in_encore) => {
+      last_right = if @round <= 4 { in_four_rounds } else { 24 + in_encore }
+      if @guesses.size < last_right { @expected() } else { @wrong_guess() }
+    }
+    :habit(fitting) => {
+      (right, met) = (@expected(), @times_asked().keys())
+      if (met.find(@heard.last_items(2).join(" ")) else met.size) < fitting { return right }
+      moves.filter(move => move != right and move != @wrong_guess())[0]
     }
   }
 }
 
-// Starts an evening, and stops at its first hiccup.
-pub fn at_first_hiccup() -> Player {
-  var player = start()
-  player.dance_round()
-  player.go("Start round 2")
-  while not player.is_hiccup() { player.answer() }
+pub fn steadily(edit player: Player) { player.answer() }
+
+// Guesses a hiccup by the plan, or leaves any other call to `answer`.
+pub fn Player.take_turn(edit self, answer: fn(edit Player) = steadily) {
+  if @is_hiccup() { @guess(@planned_guess()) } else { answer(edit self) }
+}
+
+// Dances on from a call or a rest, and stops at the rest after `last_round`.
+pub fn Player.dance_through(edit self, last_round: Int, answer: fn(edit Player) = steadily) {
+  loop {
+    while @tab.is_visible("Pause") { @take_turn(answer) }
+    if @round >= last_round { return }
+    @start_next_round()
+  }
+}
+
+// Dances on within the round, and stops when a call of this kind has been made.
+pub fn Player.dance_to(edit self, kind: Kind) {
+  while @kind_of_call() != kind { @take_turn() }
+}
+
+// Starts an evening, and stops at the first call of this kind in round 2. By then the player knows
+// the rules, and so guesses any hiccup on the way.
+pub fn at_first(kind: Kind) -> Player {
+  var player = start(:always_right)
+  player.dance_through(1)
+  player.start_next_round()
+  player.dance_to(kind)
   player
 }
 
-// Dances a whole evening, and stops at the first question.
-pub fn after_evening(guesses_well: Bool = false, slip_cost: Int = 0) -> Player {
-  var player = start()
-  for round in 1..=4 {
-    if round > 1 { player.go("Start round {round}") }
-    player.dance_round(guesses_well, slip_cost)
-  }
+// Starts an evening, and stops at the rest after this round.
+pub fn after_round(round: Int, plan: Plan = :always_wrong, slip_cost: Int = 0) -> Player {
+  var player = start(plan)
+  player.dance_through(round, it => it.answer(slip_cost: slip_cost))
+  player
+}
 
+// Dances four rounds, and stops at the first question.
+pub fn after_evening(plan: Plan = :always_wrong, slip_cost: Int = 0) -> Player {
+  player = after_round(4, plan, slip_cost)
   player.tab.click("Hear him out")
   player
 }
-
-// How to guess. `in_turn` has a letter for each hiccup: R to guess right, and x to repeat the last
-// call. `habit` always answers a rule the same way, and is right for the first so many that it
-// meets.
-pub type Plan = in_turn(Text) | habit(Int)
-
-pub fn right_then_wrong(right: Size, wrong: Size) -> Text { "R".repeat(right) + "x".repeat(wrong) }
-
-pub fn fourteen_right() -> Plan { :in_turn(right_then_wrong(14, 10)) }
 
 // Counts the hiccups that have followed each two calls, in the order that those first came.
 pub fn Player.times_asked(self) -> Map<Text, Int> {
   var counts = Map<Text, Int>()
   for at, _ in @guesses { counts.get_or_insert(@heard[at - 2..at].join(" "), 0) += 1 }
   counts
-}
-
-// Answers one call.
-pub fn Player.follow(edit self, plan: Plan) {
-  if not @is_hiccup() { return @answer() }
-  (last, right) = (copy @heard[@heard.size - 1], @expected())
-  @guess(match plan {
-    :in_turn(letters) => if letters[@guesses.size] == 'R' { right } else { last }
-    :habit(fitting) => {
-      met = @times_asked().keys()
-      is_fitting = (met.find(@heard.last_items(2).join(" ")) else met.size) < fitting
-      if is_fitting { right } else { moves.filter(move => move != right and move != last)[0] }
-    }
-  })
 }
 
 // Of the 6,561 habits, counts those that would have guessed this many of the player's hiccups.
@@ -160,20 +196,6 @@ pub fn Player.habits_reaching(self, points: Int) -> Int {
         .sum()
       >= points
   })
-}
-
-// Dances by this plan, with the encore if need be, and stops at the rest after `last_round`.
-pub fn after_plan(plan: Plan, last_round: Int = 4) -> Player {
-  var player = start()
-  for round in 1..=last_round {
-    if round > 1 {
-      player.go(if round == 5 { "Dance the encore" } else { "Start round {round}" })
-    }
-
-    while player.tab.is_visible("Pause") { player.follow(plan) }
-  }
-
-  player
 }
 
 // Goes from the last rest to the ending.

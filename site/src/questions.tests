@@ -20,7 +20,7 @@ test "each pair of calls that was heard is asked about once" {
 
 test "an answer can be taken back" {
   set_time_limit(120s)
-  player = after_evening(guesses_well: true)
+  player = after_evening(:always_right)
   tab = player.tab
   tab.click("They seemed random")
   expect tab.is_disabled("Back")

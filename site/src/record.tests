@@ -1,5 +1,5 @@
 import test_tabs { css, wait }
-import ./player { after_evening, at_first_hiccup, other_than, start }
+import ./player { after_evening, at_first, other_than }
 import ./program { Kind }
 
 with test_tabs
@@ -47,15 +47,9 @@ fn row_and_column(transform: Str) -> (Int, Int) {
 
 test "the list of slips says what was due, what was called and what was pressed" {
   set_time_limit(120s)
-  var player = start()
-  player.dance_round()
-  player.go("Start round 2")
 
   // The player dances on to the ninth slip, and presses what the rule says there.
-  while player.is_hiccup() or player.lit() == player.expected() {
-    if player.is_hiccup() { player.guess(player.expected()) } else { player.answer() }
-  }
-
+  var player = at_first(:slip)
   player.press(player.expected())
   player.answer(777)
   player.leave_early()
@@ -85,13 +79,7 @@ test "the list of slips says what was due, what was called and what was pressed"
 test "pressing what the rule said at a slip is on the record only if it wasn't a brush" {
   set_time_limit(120s)
   ms = each(460, 600)
-  var player = start()
-  player.dance_round()
-  player.go("Start round 2")
-  while player.kind_of_call() != :slip {
-    if player.is_hiccup() { player.guess(player.expected()) } else { player.answer() }
-  }
-
+  var player = at_first(:slip)
   due = player.expected()
   called = player.lit() else panic("no move is lit")
   player.fumble(due, 400, ms)
@@ -115,27 +103,13 @@ test "pressing what the rule said at a slip is on the record only if it wasn't a
 // The claims stop at the time that a Dance is given. This follows it from the page's clock.
 test "a slip's time runs from its call to the right key, and a paused one has none" {
   set_time_limit(120s)
-  var player = start()
-  player.dance_round()
-  player.go("Start round 2")
-  var slips = 0
-  while slips < 4 {
-    if player.is_hiccup() {
-      player.guess(player.expected())
-      continue
-    }
-
-    if player.lit() != player.expected() {
-      slips += 1
-      wait(100ms)
-      if slips == 2 or slips == 3 { player.press(other_than(player.lit() else "")) }
-      if slips == 3 {
-        player.tab.press("escape")
-        player.go("Keep dancing")
-      }
-    }
-
-    player.answer(300 + slips)
+  var player = at_first(:slip)
+  for slip in 1..=4 {
+    player.dance_to(:slip)
+    wait(100ms)
+    if slip == 2 or slip == 3 { player.press(other_than(player.lit() else "")) }
+    if slip == 3 { player.pause_and_go_on() }
+    player.answer(300 + slip)
   }
 
   player.leave_early()
@@ -146,13 +120,7 @@ test "a slip's time runs from its call to the right key, and a paused one has no
 }
 
 test "a slip is on the record even if the player leaves without answering it" {
-  var player = start()
-  player.dance_round()
-  player.go("Start round 2")
-  while player.is_hiccup() or player.lit() == player.expected() {
-    if player.is_hiccup() { player.guess(player.expected()) } else { player.answer() }
-  }
-
+  player = at_first(:slip)
   called = player.lit() else panic("no move is lit")
   player.leave_early()
   player.tell("They seemed random")
@@ -163,7 +131,7 @@ test "a slip is on the record even if the player leaves without answering it" {
 }
 
 test "a wrong guess is on the record even if the player leaves right after it" {
-  player = at_first_hiccup()
+  player = at_first(:hiccup)
   player.press(other_than(player.expected()))
   player.leave_early()
   player.tell("They seemed random")
@@ -176,14 +144,8 @@ test "whenever the player leaves, the record has just the calls and guesses that
   set_time_limit(240s)
   kind = each(Kind.all)
   exit = each(Exit.all)
-  var player = start()
+  player = at_first(kind)
   tab = player.tab
-  player.dance_round()
-  player.go("Start round 2")
-  while player.kind_of_call() != kind {
-    if player.is_hiccup() { player.guess(player.expected()) } else { player.answer() }
-  }
-
   call = player.lit() else player.expected()
   match exit {
     :at_once => {}

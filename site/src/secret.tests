@@ -1,13 +1,12 @@
 import test_tabs { css }
-import ./player { start }
+import ./player { after_round }
 
 with test_tabs
 
 test "the ring and the rules are the ones that the calls followed" {
   set_time_limit(120s)
-  var player = start()
-  player.dance_round()
-  player.go("Start round 2")
+  var player = after_round(1)
+  player.start_next_round()
   player.leave_early()
   player.tell("They seemed random")
   tab = player.tab

@@ -1,27 +1,17 @@
 import test_tabs { BrowserTab, css }
-import ./player { Player, after_evening, after_plan, at_first_hiccup, moves, start }
+import ./player { Plan, after_evening, after_round, at_first, moves, start }
 
 with test_tabs
 
 // Guesses the first `right_guesses` hiccups. Calls take 50 ms less each round, from 550, and
 // unexpected ones take 70 ms more.
 fn evening(right_guesses: Int) -> BrowserTab {
-  var player = start()
-  for round in 1..=4 {
-    if round > 1 { player.go("Start round {round}") }
-    while player.tab.is_visible("Pause") {
-      if player.is_hiccup() {
-        last = copy player.heard[player.heard.size - 1]
-        player.guess(if player.guesses.size < right_guesses { player.expected() } else { last })
-      } else {
-        is_surprised = round > 1 and player.lit() != player.expected()
-        player.answer(600 - 50 * round + (if is_surprised { 70 } else { 0 }))
-      }
-    }
-  }
+  var player = start(:right_at_first(right_guesses, 0))
+  player.dance_through(4, it => {
+    it.answer(600 - 50 * it.round, slip_cost: if it.round > 1 { 70 } else { 0 })
+  })
 
-  player.tab.click("Hear him out")
-  player.tell("They seemed random")
+  player.hear_him_out()
   player.tab
 }
 
@@ -69,7 +59,7 @@ test "fifteen beat it, and the times are told round by round" {
 }
 
 test "someone who leaves early is held to the whole evening's bar" {
-  var player = at_first_hiccup()
+  var player = at_first(:hiccup)
   player.guess(player.expected())
   player.leave_early()
   player.tell("They seemed random")
@@ -89,7 +79,7 @@ test "with nothing danced, there's nothing to chart" {
 
 test "six lucky habits make fifteen right guesses or more, which don't beat luck" {
   set_time_limit(120s)
-  player = after_plan(:habit(6))
+  player = after_round(4, :habit(6))
   tab = player.tab
   player.hear_him_out()
   points = player.times_asked().values()[..6].sum()
@@ -111,20 +101,12 @@ test "someone who just gets quicker through each round loses half of the races" 
   set_time_limit(120s)
   var player = start()
   for round in 1..=4 {
-    if round > 1 { player.go("Start round {round}") }
     before = player.heard.size
-    while player.tab.is_visible("Pause") {
-      if player.is_hiccup() {
-        player.guess(copy player.heard[player.heard.size - 1])
-      } else {
-        player.answer(900 - 4 * (player.heard.size - before))
-      }
-    }
+    player.dance_through(round, it => it.answer(900 - 4 * (it.heard.size - before)))
   }
 
   tab = player.tab
-  tab.click("Hear him out")
-  player.tell("They seemed random")
+  player.hear_him_out()
   expect tab.texts(css("h1")) == ["Your feet aren't telling."]
   lost = tab.texts(css(".times .you"))[0].strip_prefix("You: ")?.to_int() else panic("no score")
   expect lost > 0 and tab.has_text(css(".times"), "on the slip in {lost} of {lost * 2} races.")
@@ -135,20 +117,13 @@ test "someone who just gets quicker through each round loses half of the races" 
 test "uneven fingers alone aren't told as time lost at slips" {
   set_time_limit(120s)
   var player = start()
-  for round in 1..=4 {
-    if round > 1 { player.go("Start round {round}") }
-    while player.tab.is_visible("Pause") {
-      if player.lit() is some(call) {
-        player.answer(700 - 70 * round + 50 * (moves.find(call) else panic("it's a move")))
-      } else {
-        player.guess(copy player.heard[player.heard.size - 1])
-      }
-    }
-  }
+  player.dance_through(4, it => {
+    finger = moves.find_where(move => it.lit() == move) else panic("no move is lit")
+    it.answer(700 - 70 * it.round + 50 * finger)
+  })
 
   tab = player.tab
-  tab.click("Hear him out")
-  player.tell("They seemed random")
+  player.hear_him_out()
   expect tab.texts(css(".round text.slip")) == tab.texts(css(".round text.ordinary"))
   expect tab.texts(css(".times h2")) == ["Just as quick when he broke a rule"]
 }
@@ -157,15 +132,9 @@ const leaning = "Expecting the calls he'd used least lately can also score well,
 
 test "24 right guesses at an even pace: just the guesses' card owns up to the leaning" {
   set_time_limit(120s)
-  var player = start()
+  var player = start(:always_right)
   tab = player.tab
-  for round in 1..=4 {
-    if round > 1 { player.go("Start round {round}") }
-    while tab.is_visible("Pause") {
-      if player.is_hiccup() { player.guess(player.expected()) } else { player.answer(300) }
-    }
-  }
-
+  player.dance_through(4, it => it.answer(300))
   player.hear_him_out()
   expect tab.texts(css(".stamp")) == ["Beats luck", "Could be luck"]
   expect tab.has_text(css(".guesses"), leaning) and not tab.has_text(css(".times"), "least lately")
@@ -173,13 +142,13 @@ test "24 right guesses at an even pace: just the guesses' card owns up to the le
 
 test "a card names the leaning just when it beats luck, and the small print always does" {
   set_time_limit(240s)
-  guesses_well = each(false, true)
+  plan = each(Plan.always_wrong, :always_right)
   slip_cost = each(0, 90)
-  player = after_evening(guesses_well, slip_cost)
+  player = after_evening(plan, slip_cost)
   tab = player.tab
   expect not tab.screen().contains("lately")
   player.tell("They seemed random")
-  for (card, is_clear) in [(".guesses", guesses_well), (".times", slip_cost > 0)] {
+  for (card, is_clear) in [(".guesses", plan == :always_right), (".times", slip_cost > 0)] {
     expect tab.has_text(css("{card} .stamp"), "Beats luck") == is_clear
     expect tab.has_text(css(card), leaning) == is_clear
   }
