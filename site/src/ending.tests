@@ -1,5 +1,5 @@
 import test_tabs { css }
-import ./player { after_evening, after_round, fourteen_right, start }
+import ./player { after_evening, after_round, at_welcome, fourteen_right, start }
 
 with test_tabs
 
@@ -36,6 +36,27 @@ test "no learning is claimed without a sign of it, however sure the player is" {
   player = after_evening()
   player.tell("I'm sure there was a pattern", known: 8)
   expect player.tab.texts(css("h1")) == ["Your feet aren't telling."]
+}
+
+test "leaving before the first call gives the ring, but no quilt and no list of slips" {
+  player = at_welcome()
+  tab = player.tab
+  tab.click("Start the dance")
+  player.leave_early()
+  player.tell("They seemed random")
+  expect tab.texts(css("h1")) == ["Your feet aren't telling."]
+  expect tab.count(css(".place text")) == 8
+  expect tab.count(css(".quilts")) == 0 and tab.count(css(".record")) == 0
+  expect not tab.screen().contains("See every slip.")
+}
+
+test "Jeb welcomes back someone who dances again, and the sound stays off" {
+  player = start()
+  player.leave_early()
+  player.tell("They seemed random")
+  player.tab.click("Dance again")
+  expect player.tab.texts(css(".speech")) == ["Back for more? I've got a brand new dance for you."]
+  expect player.tab.is_visible("Turn sound on")
 }
 
 test "leaving at the first call still gives an ending, and then a fresh start" {

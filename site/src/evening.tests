@@ -9,13 +9,6 @@ with test_tabs, Speaker = Ear {}
 // Returns the three moves that aren't lit.
 fn wrong_moves(player: Player) -> List<Text> { moves.filter(move => player.lit() != move) }
 
-fn streak(player: Player) -> List<Text> { player.tab.texts(css(".streak")) }
-
-fn dimmed(player: Player) -> Text? {
-  if player.tab.count(css(".pad.missed")) == 0 { return none }
-  player.tab.attribute(css(".pad.missed"), "aria-label")
-}
-
 fn start_aloud() -> Player {
   player = start()
   player.tab.click("Turn sound on")
@@ -43,15 +36,15 @@ test "a wrong key at 400 ms and the right one at 480 is never heard or shown" {
   var player = after_wrong_key()
   call = player.lit() else panic("no move is lit")
   for _ in 400..480 {
-    expect streak(player) == ["9 in a row"] and dimmed(player) is none
+    expect player.streak() == ["9 in a row"] and player.dimmed() is none
     wait(1ms)
   }
 
-  expect streak(player) == ["9 in a row"] and dimmed(player) is none
+  expect player.streak() == ["9 in a row"] and player.dimmed() is none
   player.press(call)
   player.heard.push(call)
   for _ in 0..24 {
-    expect streak(player) == ["10 in a row"] and dimmed(player) is none
+    expect player.streak() == ["10 in a row"] and player.dimmed() is none
     wait(10ms)
   }
 
@@ -63,7 +56,7 @@ test "a wrong key at 400 ms and the right one at 481 is a stumble" {
   set_time_limit(120s)
   var player = after_wrong_key()
   player.answer(81)
-  expect Speaker.stumbles == 1 and streak(player).is_empty() and dimmed(player) is none
+  expect Speaker.stumbles == 1 and player.streak().is_empty() and player.dimmed() is none
   expect_at_rest(edit player, 1)
   expect Speaker.stumbles == 1
 }
@@ -72,10 +65,10 @@ test "a wrong key alone is heard and shown once the 80 ms have passed" {
   player = after_wrong_key()
   call = player.lit() else panic("no move is lit")
   wait(50ms)
-  expect Speaker.stumbles == 0 and streak(player) == ["9 in a row"] and dimmed(player) is none
+  expect Speaker.stumbles == 0 and player.streak() == ["9 in a row"] and player.dimmed() is none
   wait(50ms)
-  expect Speaker.stumbles == 1 and streak(player).is_empty()
-  expect dimmed(player) == wrong_moves(player)[0] and player.lit() == call
+  expect Speaker.stumbles == 1 and player.streak().is_empty()
+  expect player.dimmed() == wrong_moves(player)[0] and player.lit() == call
 }
 
 test "a second wrong key makes it a stumble at once, even if it's the same key" {
@@ -84,9 +77,9 @@ test "a second wrong key makes it a stumble at once, even if it's the same key" 
   second = wrong_moves(player)[each(0, 1)]
   wait(20ms)
   player.press(second)
-  expect Speaker.stumbles == 1 and streak(player).is_empty() and dimmed(player) == second
+  expect Speaker.stumbles == 1 and player.streak().is_empty() and player.dimmed() == second
   player.answer(20)
-  expect dimmed(player) is none
+  expect player.dimmed() is none
   expect_at_rest(edit player, 1)
   expect Speaker.stumbles == 1
 }
@@ -98,7 +91,7 @@ test "a pause makes it a stumble at once" {
   player.tab.press("escape")
   expect Speaker.stumbles == 1
   player.go("Keep dancing")
-  expect streak(player).is_empty() and dimmed(player) is none
+  expect player.streak().is_empty() and player.dimmed() is none
 
   // The call's clock starts again, so this comes within 80 ms of the wrong key's 400.
   player.answer(each(0, 440))
@@ -112,7 +105,7 @@ test "a wrong key after a stumble is heard and shown at once, and starts no brus
   second = wrong_moves(player)[1]
   wait(300ms)
   player.press(second)
-  expect Speaker.stumbles == 2 and dimmed(player) == second
+  expect Speaker.stumbles == 2 and player.dimmed() == second
   player.answer(10)
   expect_at_rest(edit player, 1)
   expect Speaker.stumbles == 2
@@ -126,7 +119,7 @@ test "a wrong key just after the right one is ignored" {
   wait(10ms)
   player.press(wrong)
   wait(1s)
-  expect Speaker.stumbles == 0 and streak(player) == ["10 in a row"] and dimmed(player) is none
+  expect Speaker.stumbles == 0 and player.streak() == ["10 in a row"] and player.dimmed() is none
 }
 
 test "a call that's made again after a pause can be brushed" {
@@ -134,7 +127,7 @@ test "a call that's made again after a pause can be brushed" {
   for _ in 0..9 { player.answer() }
   player.pause_and_go_on()
   player.fumble(wrong_moves(player)[0], 400, 450)
-  expect Speaker.stumbles == 0 and streak(player) == ["10 in a row"]
+  expect Speaker.stumbles == 0 and player.streak() == ["10 in a row"]
 }
 
 fn brush_a_pad(edit player: Player) {
@@ -170,7 +163,7 @@ test "one thumb can still be on the wrong pad when the other comes down" {
   wait(300ms)
   for finger in [1, 2] { player.tab.finger_up(finger) }
   wait(1s)
-  expect Speaker.stumbles == 0 and streak(player) == ["10 in a row"] and dimmed(player) is none
+  expect Speaker.stumbles == 0 and player.streak() == ["10 in a row"] and player.dimmed() is none
 }
 
 test "the right key after a wrong guess doesn't mend it, however soon it comes" {
@@ -180,7 +173,7 @@ test "the right key after a wrong guess doesn't mend it, however soon it comes" 
   right = player.expected()
   player.press(other_than(right))
   expect player.tab.texts(css(".speech")) == ["Pardon! I meant {right}!"]
-  expect dimmed(player) == other_than(right)
+  expect player.dimmed() == other_than(right)
   player.answer(each(0, 80))
   expect Speaker.stumbles == 0
   player.leave_early()

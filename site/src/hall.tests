@@ -1,5 +1,6 @@
+import clock { FakeRandom }
 import test_tabs { css, wait }
-import ./player { at_first, other_than, start }
+import ./player { at_first, key_of, moves, other_than, start }
 
 with test_tabs
 
@@ -25,6 +26,43 @@ test "keys between calls, held keys and the browser's shortcuts aren't answers" 
   for key in ["d", "f", "j", "k"] { player.tab.key_up(key) }
   for key in ["d", "f", "j", "k"] { player.tab.press("ctrl+{key}") }
   expect player.lit() is not none and player.tab.count(css(".pad.missed")) == 0
+}
+
+test "keys with Alt or Meta and the right mouse button aren't answers, but a capital is" {
+  player = start()
+  tab = player.tab
+  call = player.lit() else panic("no move is lit")
+  for held in ["alt", "meta"] {
+    for move in moves { tab.press("{held}+{key_of(move)}") }
+  }
+
+  for move in moves { tab.right_click(move) }
+
+  // A wrong key would have dimmed its pad by now.
+  wait(100ms)
+  expect player.lit() == call and player.dimmed() is none
+  tab.press(key_of(call).upper_ascii())
+  expect player.lit() is none
+  wait(240ms)
+  expect player.lit() is some(next) and next != call
+}
+
+// With this seed, round 1 has 72 calls.
+const seed_of_72_calls: u64 = 11
+
+test "a streak shows from the fifth call in a row, and lasts through a rest"
+    with Random = FakeRandom { seed: seed_of_72_calls } {
+  var player = start()
+  for _ in 0..4 {
+    player.answer()
+    expect player.streak().is_empty()
+  }
+
+  player.answer()
+  expect player.streak() == ["5 in a row"]
+  player.dance_through(1)
+  player.start_next_round()
+  expect player.heard.size == 72 and player.streak() == ["72 in a row"]
 }
 
 test "a round lights the bulbs, counts a streak, and ends with its figures" {
@@ -113,4 +151,16 @@ test "a call that was paused has no time" {
 
   player.dance_through(1)
   expect player.tab.has_text(css("footer"), "typically in 400 ms")
+}
+
+test "a round with every call paused has no typical time"
+    with Random = FakeRandom { seed: seed_of_72_calls } {
+  set_time_limit(120s)
+  var player = start()
+  player.dance_through(1, it => {
+    it.pause_and_go_on()
+    it.answer()
+  })
+
+  expect player.tab.texts(css("footer strong")) == ["Round 1: 72 of 72 right first time."]
 }

@@ -27,13 +27,18 @@ pub data Player {
   guesses: Map<Int, Text> = Map(),
 }
 
-pub fn start(plan: Plan = :always_wrong) -> Player {
+pub fn at_welcome(plan: Plan = :always_wrong) -> Player {
   tab = open_tab("/")
   tab.set_frame_rate(1)
 
   // Sound needs a real browser, in which a whole evening takes minutes.
   tab.click("Turn sound off")
-  player = Player { tab, plan }
+  Player { tab, plan }
+}
+
+// Starts an evening, and stops at its first call.
+pub fn start(plan: Plan = :always_wrong) -> Player {
+  player = at_welcome(plan)
   player.go("Start the dance")
   player
 }
@@ -60,11 +65,20 @@ pub fn Player.lit(self) -> Text? {
   @tab.attribute(css(".pad.lit"), "aria-label")
 }
 
+pub fn Player.dimmed(self) -> Text? {
+  if @tab.count(css(".pad.missed")) == 0 { return none }
+  @tab.attribute(css(".pad.missed"), "aria-label")
+}
+
+pub fn Player.streak(self) -> List<Text> { @tab.texts(css(".streak")) }
+
 pub fn Player.is_hiccup(self) -> Bool { @tab.texts(css(".speech")) == ["Hic!"] }
 
-pub fn Player.press(self, move: Str) {
-  @tab.press(["d", "f", "j", "k"][moves.find_where(it => it == move) else panic("no such move")])
+pub fn key_of(move: Str) -> Text {
+  ["d", "f", "j", "k"][moves.find_where(it => it == move) else panic("no such move")]
 }
+
+pub fn Player.press(self, move: Str) { @tab.press(key_of(move)) }
 
 pub fn other_than(move: Str) -> Text {
   if move == "Star" { "Swing" } else { "Star" }

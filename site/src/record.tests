@@ -1,5 +1,5 @@
 import test_tabs { css, wait }
-import ./player { after_evening, at_first, other_than }
+import ./player { after_evening, at_first, other_than, start }
 import ./program { Kind }
 
 with test_tabs
@@ -43,6 +43,18 @@ test "the quilt has every call, and marks just the hiccups and the calls that br
 fn row_and_column(transform: Str) -> (Int, Int) {
   (x, some(y)) = transform.replace("translate(", "").replace(")", "").cut(' ') else panic("no y")
   (y.to_int() else panic("bad y"), x.to_int() else panic("bad x"))
+}
+
+test "leaving at the second call gives a quilt of two patches, and an empty list of slips" {
+  var player = start()
+  tab = player.tab
+  player.answer()
+  player.leave_early()
+  player.tell("They seemed random")
+  expect tab.count(css(".quilts .patch")) == 2
+  expect tab.texts(css(".record summary")) == ["He slipped 0 times. See every slip."]
+  tab.click(css("summary"))
+  expect tab.is_visible("You left before his first slip.")
 }
 
 test "the list of slips says what was due, what was called and what was pressed" {

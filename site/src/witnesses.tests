@@ -1,3 +1,4 @@
+import clock { FakeRandom }
 import test_tabs { BrowserTab, css }
 import ./player { Plan, after_evening, after_round, at_first, moves, start }
 
@@ -56,6 +57,20 @@ test "fifteen beat it, and the times are told round by round" {
   races = tab.texts(css(".times .you"))[0].strip_prefix("You: ") else ""
   expect tab.has_text(css(".times"), "slower on the slip in {races} of {races} races.")
   expect tab.has_text(css(".times"), "allow for being quick on whichever call")
+}
+
+test "24 right guesses get the odds of a habit that fits every rule that was asked"
+    with Random = FakeRandom {} {
+  set_time_limit(240s)
+  (seed, rules_asked, nights) = each((1, 8, "6,561"), (10, 7, "2,187"))
+  Random.seed = u64(seed)
+  player = after_round(4, :always_right)
+  player.hear_him_out()
+  expect player.times_asked().size == rules_asked
+  expect player.tab.has_text(
+    css(".guesses"),
+    "Luck alone gets 24 or more on about 1 night in {nights}.",
+  )
 }
 
 test "someone who leaves early is held to the whole evening's bar" {
