@@ -25,7 +25,7 @@ test "someone whose guesses beat luck isn't offered the encore" {
   expect tab.has_text(css(".guesses"), "on about 1 night in 309.")
 }
 
-test "nor is someone whose times beat it" {
+test "someone whose times beat luck isn't offered the encore" {
   set_time_limit(120s)
   player = after_round(4, slip_cost: 90)
   expect not is_at_offer(player) and player.tab.is_visible("Hear him out")
@@ -206,7 +206,7 @@ test "someone who leaves the encore partway is held to its whole bar" {
   expect tab.count(css(".quilts figure")) == 6
 }
 
-test "even if they leave before its first call" {
+test "someone who takes the encore and leaves before its first call is held to its whole bar" {
   set_time_limit(120s)
   player = after_round(4, fourteen_right)
   tab = player.tab

@@ -1,6 +1,6 @@
 fn chance_of_at_least(luck: Luck, score: Int) -> F64 { luck.share_of(count_at(luck.counts, score)) }
 
-test "two ordinary dice" {
+test "two ordinary dice have their usual chances and average, and no score that's clear" {
   luck = Luck.of_dice([[1, 2, 3, 4, 5, 6], [1, 2, 3, 4, 5, 6]])
   expect chance_of_at_least(luck, 10).is_near(6.0 / 36.0, 1e-12)
   expect chance_of_at_least(luck, 0).is_near(1.0, 1e-12) and chance_of_at_least(luck, 13) == 0.0
@@ -16,7 +16,7 @@ test "it takes 15 of 24 guesses to beat one chance in three" {
   expect luck.bar(:first) == 15
 }
 
-test "and 27 of 48 on the second try" {
+test "on the second try, it takes 27 of 48 guesses to beat one chance in three" {
   luck = Luck.of_dice(List.filled(48, [0, 0, 1]))
   expect chance_of_at_least(luck, 26).is_near(0.0023559528902044294, 1e-12)
   expect chance_of_at_least(luck, 27).is_near(0.0009159517136652069, 1e-12)
@@ -61,7 +61,7 @@ test "the rolls of the longest four rounds can be counted" {
   expect not luck.is_beaten_by(0, :first) and luck.is_beaten_by(600, :first)
 }
 
-test "and so can those of twice as many slips, to the last roll" {
+test "the rolls of the longest seven rounds can be counted, to the last one" {
   luck = Luck.of_dice(List.filled(48, die_up_to(25)))
   expect luck.average().is_near(600.0, 1e-9)
   expect not luck.is_beaten_by(600, :second) and luck.is_beaten_by(1200, :second)

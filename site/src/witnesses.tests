@@ -40,7 +40,7 @@ test "fourteen right guesses could be luck" {
   expect not tab.has_text(css(".summary"), "guessed") and tab.has_text(css(".summary"), "slowed")
 }
 
-test "fifteen beat it, and the times are told round by round" {
+test "fifteen right guesses beat luck, and the times are told round by round" {
   set_time_limit(120s)
   tab = evening(15)
   expect tab.texts(css(".stamp")) == ["Beats luck", "Beats luck"]
