@@ -1,13 +1,15 @@
 // The ending's two kinds of chart.
-import ./evidence { Pace, Score }
+import ./luck { Luck }
+import ./pace { Pace }
+import ./score { Score }
 
 const width = 420.0
 const luck_floor = 112.0
 const tallest_bar = 62.0
 
-// Shows how often luck gets each score, with the player's score among them.
-pub view LuckChart(score: Score, unit: Str) {
-  chances = score.luck.chances()
+// Shows how often this luck gets each score, with the player's score among them.
+pub view LuckChart(score: Score, luck: Luck, unit: Str) {
+  chances = luck.chances()
   slot = (width - 20.0) / F64(chances.size)
   peak = chances.max() else 1.0
   bar = score.bar()
@@ -18,7 +20,7 @@ pub view LuckChart(score: Score, unit: Str) {
     class="luck"
     viewBox="0 0 {width} 138"
     role="img"
-    aria-label="Luck averages {score.luck.average().to_fixed(0)} {unit}. You had {score.points}."
+    aria-label="Luck averages {luck.average().to_fixed(0)} {unit}. You had {score.points}."
   >
     if bar < chances.size {
       <rect
@@ -41,7 +43,7 @@ pub view LuckChart(score: Score, unit: Str) {
       />
     }
     <path class="axis" d="M10 {luck_floor}H{width - 10.0}"/>
-    <text class="average" x="10" y="131">"Luck averages {score.luck.average().to_fixed(0)}"</text>
+    <text class="average" x="10" y="131">"Luck averages {luck.average().to_fixed(0)}"</text>
     <path class="needle" d="M{you_x} 22V{luck_floor}"/>
     <g class="you" transform="translate({you_x.clamp(36.0, width - 36.0)} 0)">
       <rect x="-36" width="72" height="24" rx="12"/>

@@ -1,7 +1,8 @@
 // Decides who gets a second try.
 import ./dance { Dance }
-import ./evidence
 import ./findings { Belief, Findings }
+import ./guesses
+import ./times
 
 pub fn is_offered(dance: Dance) -> Bool {
   // It's offered once, after the whole of round 4, and never to someone who has left the floor.
@@ -11,8 +12,8 @@ pub fn is_offered(dance: Dance) -> Bool {
   }
 
   dance.can_be_extended()
-    and not evidence.guesses(dance.program.pattern, dance.steps, :first).is_clear()
-    and not evidence.times(dance.steps, :first).is_clear()
+    and not guesses.score(dance.program.pattern, dance.steps, :first).is_clear()
+    and not times.score(dance.steps, :first).is_clear()
 }
 
 pub fn accept(edit dance: Dance) {

@@ -2,10 +2,13 @@
 import ./attempts { Attempt }
 import ./calls { Call }
 import ./dance { Dance, Step }
-import ./evidence { Pace, Score }
+import ./guesses
 import ./luck { is_long_shot }
+import ./pace { Pace }
 import ./pattern { Pattern, Place, Rule, places }
 import ./races
+import ./score { Score }
+import ./times
 
 pub table Impression | answer: Str {
   nothing            | "They seemed random"
@@ -32,15 +35,15 @@ fn first_try_of(dance: Dance) -> FirstTry? {
   spec danced = dance.steps.filter(step => step.cue.round <= 4)
   claim (result is none) == (dance.attempt == :first)
   claim if result is some(stood) {
-    stood.guesses.points == evidence.right_guesses(danced)
-      and evidence.is_score_of_races(stood.times, danced, races.judged(danced))
+    stood.guesses.points == guesses.right_guesses(danced)
+      and times.is_score_of_races(stood.times, danced, races.judged(danced))
   }
 
   if dance.attempt == :first { return none }
   steps = dance.steps.filter(step => step.cue.round <= Attempt.first.last_round)
   FirstTry {
-    guesses: evidence.guesses(dance.program.pattern, steps, :first),
-    times: evidence.times(steps, :first),
+    guesses: guesses.score(dance.program.pattern, steps, :first),
+    times: times.score(steps, :first),
   }
 }
 
@@ -60,8 +63,8 @@ pub fn Findings.new(dance: Dance, belief: Belief) -> Findings {
   claim result.pattern == dance.program.pattern and result.steps == dance.steps
   claim result.guesses.points
     == dance.steps.count(step => step.cue.kind == :hiccup and step.first_key == step.cue.call)
-  claim evidence.are_blind_guesses(result.guesses.luck.dice, dance.attempt)
-    or result.guesses.luck.dice == evidence.habit_dice(dance.program.pattern, dance.steps)
+  claim guesses.are_blind_guesses(result.guesses.blind_luck.dice, dance.attempt)
+  claim result.guesses.biased_luck.dice == guesses.habit_dice(dance.program.pattern, dance.steps)
 
   claim result.guesses.attempt == dance.attempt and result.times.attempt == dance.attempt
   claim (result.first_try is none) == (dance.attempt == :first)
@@ -86,17 +89,14 @@ pub fn Findings.new(dance: Dance, belief: Belief) -> Findings {
   Findings {
     pattern: secret,
     steps: dance.steps,
-    guesses: evidence.guesses(secret, dance.steps, dance.attempt),
-    times: evidence.times(dance.steps, dance.attempt),
-    pace: evidence.pace(dance.steps, races.judged(dance.steps)),
+    guesses: guesses.score(secret, dance.steps, dance.attempt),
+    times: times.score(dance.steps, dance.attempt),
+    pace: Pace.of(dance.steps, races.judged(dance.steps)),
     first_try: first_try_of(dance),
     impression: belief.impression,
     rules,
   }
 }
-
-// Whether the player guessed so much by habit that it takes more right guesses than usual.
-pub fn Findings.has_habit(self) -> Bool { @guesses.bar() > evidence.usual_bar(@guesses.attempt) }
 
 // Returns the most guesses that any one rule got.
 pub fn Findings.most_asked(self) -> Int { @rules.map(rule => rule.hiccups.size).max() else 0 }
@@ -127,19 +127,19 @@ pub fn Findings.verdict(self) -> Verdict {
 
 // This follows the verdict all the way from the record of the evening.
 pub proof fn learning_is_claimed_just_when_luck_is_beaten(dance: Dance, belief: Belief) {
-  spec right = evidence.right_guesses(dance.steps)
-  spec habit_dice = evidence.habit_dice(dance.program.pattern, dance.steps)
+  spec right = guesses.right_guesses(dance.steps)
+  spec habit_dice = guesses.habit_dice(dance.program.pattern, dance.steps)
   claim if Findings(dance, belief) returns findings {
     findings.times.attempt == dance.attempt
-      and evidence.is_score_of_races(findings.times, dance.steps, races.judged(dance.steps))
-      and evidence.are_overdue_dice(
-        findings.times.other_luck.dice,
+      and times.is_score_of_races(findings.times, dance.steps, races.judged(dance.steps))
+      and times.are_overdue_dice(
+        findings.times.biased_luck.dice,
         dance.steps,
         races.judged(dance.steps),
       )
       and if findings.verdict() returns verdict {
         (verdict != :unproven)
-          == ((right >= evidence.guesses_needed(dance.attempt)
+          == ((right >= guesses.guesses_needed(dance.attempt)
               and is_long_shot(habit_dice, right, dance.attempt))
             or findings.times.is_long_shot_for_both())
       }
@@ -149,11 +149,9 @@ pub proof fn learning_is_claimed_just_when_luck_is_beaten(dance: Dance, belief: 
 // Someone with under 15 right guesses, or 27 once they've taken the encore, is never told that they
 // learned if their pace only drifted.
 pub proof fn nobody_is_flattered(dance: Dance, belief: Belief) {
-  require evidence.right_guesses(dance.steps) < evidence.guesses_needed(dance.attempt)
-  require every round in 2..=7 { evidence.only_drifts(dance.steps, round) }
+  require guesses.right_guesses(dance.steps) < guesses.guesses_needed(dance.attempt)
+  require every round in 2..=7 { times.only_drifts(dance.steps, round) }
   claim if Findings(dance, belief) returns findings { findings.verdict() == :unproven }
 
-  if Findings(dance, belief) returns _ {
-    evidence.drift_is_not_learning(dance.steps, dance.attempt)
-  }
+  if Findings(dance, belief) returns _ { times.drift_is_not_learning(dance.steps, dance.attempt) }
 }

@@ -96,7 +96,8 @@ test "any way of dancing gets an ending, whenever the player leaves" (
 
   findings = Findings(dance, said)
   expect (findings.pace is none) == (findings.times.out_of == 0)
-  expect findings.guesses.luck.bar(dance.attempt) >= (if dance.attempt == :first { 15 } else { 27 })
+  expect findings.guesses.stricter_luck().bar(dance.attempt)
+    >= (if dance.attempt == :first { 15 } else { 27 })
 
   // The odds that the ending prints agree with its verdict.
   odds = [findings.guesses, findings.times].map(it => it.nights_to_reach() else Int.max_value())

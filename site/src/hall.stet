@@ -7,7 +7,7 @@ import ./barn { Barn }
 import ./caller { Caller, Speech }
 import ./dancers { Dancers }
 import ./evening
-import ./evidence
+import ./pace
 import ./pads { Pads }
 import ./program { first_judged_round }
 
@@ -134,7 +134,7 @@ view Recap(round: Int) {
 
   <strong>
     "Round {round}: {heard.count(step => step.is_right())} of {heard.size} right first time"
-    if evidence.median(heard.filter_map(step => step.ms)) is some(ms) { ", typically in {ms} ms" }
+    if pace.median(heard.filter_map(step => step.ms)) is some(ms) { ", typically in {ms} ms" }
     ". "
   </strong>
 }

@@ -8,6 +8,10 @@ pub data Race { slip: Int, rival: Int }
 
 pub fn Race.is_slip_first(self) -> Bool { @slip < @rival }
 
+pub fn ms_at(steps: [Step], at: Int) -> Int {
+  steps[at].ms else panic("only timed calls are raced")
+}
+
 // Whether each of the other three calls has been heard since this step's call last was.
 pub fn is_overdue(steps: [Step], at: Int) -> Bool {
   require 0 <= at < steps.size

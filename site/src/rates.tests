@@ -4,10 +4,11 @@ import random
 import ./attempts { Attempt }
 import ./calls { Call }
 import ./dance { Step }
-import ./evidence
+import ./guesses
 import ./made_up { Drift, blind_guess, human, overdue_call, times_heard_lately }
 import ./pattern { Pattern }
 import ./program { Kind, Program }
+import ./times
 
 // What a player is judged by. With a best exit, they leave the encore after whichever guess or slip
 // would pass them.
@@ -17,8 +18,8 @@ fn Judge.passes(self, secret: Pattern, evening: [Step], attempt: Attempt) -> Boo
   steps = evening[..evening.partition_point(step => step.cue.round <= attempt.last_round)]
   match (self, attempt) {
     (:guesses, _) | (:guesses_at_best_exit, :first) =>
-      evidence.guesses(secret, steps, attempt).is_clear()
-    (:times, _) | (:times_at_best_exit, :first) => evidence.times(steps, attempt).is_clear()
+      guesses.score(secret, steps, attempt).is_clear()
+    (:times, _) | (:times_at_best_exit, :first) => times.score(steps, attempt).is_clear()
     (:either, _) =>
       Judge.guesses.passes(secret, steps, attempt) or Judge.times.passes(secret, steps, attempt)
     (:guesses_at_best_exit, :second) => {

@@ -2,15 +2,18 @@
 import ./attempts { Attempt }
 import ./charts { LuckChart, PaceChart, RoundPace }
 import ./dance { Step }
-import ./evidence { Score }
 import ./findings { Findings }
+import ./pace { Pace }
 import ./program { first_judged_round, hiccup_count, round_count }
 import ./races
+import ./score { Score }
+import ./times
 import ./wording
 
 pub view Guesses(findings: Findings) {
   score = findings.guesses
   hiccups = hiccup_count(score.attempt)
+  has_habit = score.is_bar_raised()
 
   <section class="sheet light witness guesses">
     <Heading title="Your blind guesses" score={score}/>
@@ -21,7 +24,7 @@ pub view Guesses(findings: Findings) {
       <Tally hiccups={findings.steps.filter(step => step.is_guess())}/>
       <p>
         "He never gave a call twice running, which left one chance in three. "
-        if findings.has_habit() {
+        if has_habit {
           "You often gave the same guess after the same two calls. One lucky habit can score "
           "{wording.in_words(findings.most_asked())} times, so the bar is higher. "
           {wording.odds(score)}
@@ -34,7 +37,8 @@ pub view Guesses(findings: Findings) {
       </p>
       <LuckChart
         score={score}
-        unit="right guesses of {if findings.has_habit() { score.out_of } else { hiccups }}"
+        luck={score.stricter_luck()}
+        unit="right guesses of {if has_habit { score.out_of } else { hiccups }}"
       />
     }
     if findings.first_try is some(stood) {
@@ -54,12 +58,12 @@ pub view Times(findings: Findings) {
       <p>
         "After the warm-up, we raced slips against ordinary calls that took the same two keys. To "
         "allow for practice and tiring, the slip came first in half of the races. "
-        "You were over {evidence.dead_heat_ms} ms slower on the slip in {score.points} of {score.out_of.with_noun("race", "races")}. "
+        "You were over {times.dead_heat_ms} ms slower on the slip in {score.points} of {score.out_of.with_noun("race", "races")}. "
         {wording.odds(score)}
         " Those odds and the bar also allow for being quick on whichever call he'd gone longest without."
         <Caveat score={score}/>
       </p>
-      <LuckChart score={score} unit="lost races"/>
+      <LuckChart score={score} luck={score.blind_luck} unit="lost races"/>
     } else {
       <p>"{wording.why_no_times(findings)}"</p>
     }
@@ -68,7 +72,7 @@ pub view Times(findings: Findings) {
         if stood.times.out_of == 0 {
           "there had been no races."
         } else {
-          "you were over {evidence.dead_heat_ms} ms slower on the slip in "
+          "you were over {times.dead_heat_ms} ms slower on the slip in "
           "{stood.times.points} of {stood.times.out_of} races."
         }
       </FirstTry>
@@ -96,7 +100,7 @@ view FirstTry(children: view()) {
 fn paces_by_round(steps: [Step]) -> List<RoundPace> {
   var rounds = List<RoundPace>()
   for round in 1..=round_count {
-    pace = evidence.pace(steps, races.of_round(steps, round)) else continue
+    pace = Pace.of(steps, races.of_round(steps, round)) else continue
     label = if round < first_judged_round { "Warm-up" } else { "Round {round}" }
     rounds.push(RoundPace { round, label, pace })
   }

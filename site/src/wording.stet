@@ -1,7 +1,8 @@
 // The sentences of the ending that depend on the results.
-import ./evidence { Pace, Score }
 import ./findings { Findings, Verdict, rules_to_know }
+import ./pace { Pace }
 import ./program { first_judged_round }
+import ./score { Score }
 
 pub table headline(verdict: Verdict) -> Str {
   :feet_alone         => "Your feet already knew."

@@ -3,7 +3,7 @@ import ./luck { Luck }
 // Returns what's said of a score that luck gets on `lucky` of its `rolls`.
 fn odds_of(lucky: Size, rolls: Size) -> Text {
   luck = Luck.of_dice([List.filled_by(rolls, face => if face < lucky { 1 } else { 0 })])
-  odds(Score { points: 1, out_of: 1, attempt: :first, luck, other_luck: luck })
+  odds(Score { points: 1, out_of: 1, attempt: :first, blind_luck: luck, biased_luck: luck })
 }
 
 test "odds that are a whole number show that number, and others round down" {

@@ -1,4 +1,4 @@
-part of evidence
+part of times
 
 // Someone who only gets quicker can lose a race just when the slip comes first, and someone who
 // only gets slower just when it comes second.
@@ -11,10 +11,10 @@ proof fn drift_loses_half_at_most(steps: [Step], round: Int, raced: [Race]) {
 proof fn half_is_not_clear(score: Score, steps: [Step], raced: [Race]) {
   require is_score_of_races(score, steps, raced) and score.points * 2 <= raced.size
   require every race in raced { 0 <= race.slip < steps.size }
-  claim not luck.is_long_shot(score.luck.dice, score.points, score.attempt)
+  claim not luck.is_long_shot(score.blind_luck.dice, score.points, score.attempt)
 
-  dice_cover_the_races(score.luck.dice, raced)
-  luck.half_is_no_long_shot(score.luck.dice, score.points, score.attempt)
+  dice_cover_the_races(score.blind_luck.dice, raced)
+  luck.half_is_no_long_shot(score.blind_luck.dice, score.points, score.attempt)
 }
 
 proof fn dice_cover_the_races(dice: [luck.Die], raced: [Race]) {
