@@ -12,9 +12,9 @@ test "a call waits for its key, and the first stumble is recorded" {
   var dance = Dance(Program(1))
   cue = due(dance)
   wrong = wrong_keys(dance)
-  expect not dance.press(wrong[0], 300) and not dance.press(wrong[1], 500)
+  expect not dance.press(wrong[0], 300).is_right() and not dance.press(wrong[1], 500).is_right()
   expect dance.steps.is_empty()
-  expect dance.press(cue.call, 900)
+  expect dance.press(cue.call, 900).is_right()
   expect dance.steps == [Step { cue, first_key: wrong[0], ms: 900 }]
 }
 
@@ -23,9 +23,30 @@ test "a right key within 80 ms forgives a wrong one, whether or not the timer is
   var dance = Dance(Program(1))
   cue = due(dance)
   wrong = wrong_keys(dance)[0]
-  expect not dance.press(wrong, 400) and dance.press(cue.call, 400 + gap)
+  expect not dance.press(wrong, 400).is_right() and dance.press(cue.call, 400 + gap).is_right()
   expect dance.steps
     == [Step { cue, first_key: if gap <= 80 { cue.call } else { wrong }, ms: 400 + gap }]
+}
+
+type Event = right_key_too_late | wrong_key | timer | pause
+
+test "whatever ends a doubt is its one stumble, and the timer or a pause then adds none" (
+  first: Event,
+) {
+  var dance = Dance(Program(1))
+  (call, wrong) = (due(dance).call, wrong_keys(dance)[0])
+  expect dance.press(wrong, 400) == :doubt
+  outcome = match first {
+    :right_key_too_late => dance.press(call, 481)
+    :wrong_key => dance.press(wrong, 410)
+    :timer => dance.end_doubt()
+    :pause => dance.pause()
+  }
+
+  expect outcome.is_stumble()
+  expect dance.end_doubt() == :nothing and dance.pause() == :nothing
+  if dance.steps.is_empty() { expect dance.press(call, 420) == :right(call) }
+  expect dance.steps.map(step => step.first_key) == [wrong]
 }
 
 test "a hiccup hides its call until a guess has been made" {
@@ -37,7 +58,7 @@ test "a hiccup hides its call until a guess has been made" {
 
 test "a pause leaves just that one call untimed" {
   var dance = Dance(Program(1))
-  dance.pause()
+  _ = dance.pause()
   _ = dance.press(due(dance).call, 9000)
   _ = dance.press(due(dance).call, 350)
   expect dance.steps.map(step => step.ms) == [none, 350]
@@ -52,7 +73,7 @@ test "a stumble ends a streak, and a wrong guess doesn't" {
   expect dance.streak() == before
   _ = dance.press(wrong_keys(dance)[0], 300)
   expect dance.streak() == before
-  dance.end_doubt()
+  _ = dance.end_doubt()
   expect dance.streak() == 0
   _ = dance.press(due(dance).call, 600)
   _ = dance.press(due(dance).call, 400)
@@ -63,9 +84,9 @@ test "keys do nothing once the evening is over" {
   var dance = Dance(Program(1))
   while dance.cue() is some(cue) { _ = dance.press(cue.call, 400) }
   expect dance.progress(4) == 1.0
-  for key in Call.all { expect not dance.press(key, 400) }
+  for key in Call.all { expect not dance.press(key, 400).is_right() }
   expect dance.steps.size == dance.program.cues.count(cue => cue.round <= 4)
-    and dance.wrong_key is none
+    and dance.turn.wrong_key() is none
 }
 
 test "the encore goes on from where the four rounds stopped, and there's only one" (seed: Int) {

@@ -3,11 +3,12 @@ import router
 import ./band
 import ./caller { Line }
 import ./calls { Call }
-import ./dance { Dance, brush_ms }
+import ./dance { Dance }
 import ./encore
 import ./figures { Square }
 import ./findings { Belief, Findings }
 import ./program { Program }
+import ./turn { Outcome, brush_ms }
 
 // A short gap between calls is what lets a hand start moving before the next one is read.
 const gap = 240ms
@@ -29,9 +30,6 @@ pub var scene = Scene.welcome
 pub var dance = new_dance()
 pub var square = Square()
 pub var line: Line = :chatter("Evening, friend! I'm Jeb. I call the moves, and you dance 'em.")
-
-// The wrong key that was pressed last, from when it can't be a brush until the right one comes.
-pub var missed: Call? = none
 
 // When the current call was made. It's none between calls, when keys aren't heard.
 var called_at: MonotonicTime? = none
@@ -98,35 +96,38 @@ pub fn press(key: Call) {
 
 fn answer(key: Call) {
   since = @called_at else return
-  was_guess = @line == :hiccup
-  was_in_doubt = @dance.is_in_doubt()
-  if not @dance.press(key, (Clock.monotonic() - since).ms()) {
-    if @dance.is_in_doubt() { return wait_for_right_key(key) }
-    @missed = key
-    if not was_guess { band.stumble() }
-    if was_guess and @dance.audible_call() is some(call) { @line = :correction(call) }
-    return
-  }
-
-  // A key that's too late for a brush can still come before the timer does.
-  if was_in_doubt and @dance.steps.last()?.is_right() == false { band.stumble() }
-  perform(key)
-  if was_guess { band.cheer() }
-  @called_at = none
-  @missed = none
-  @line = if was_guess { :cheer(key) } else { :nothing }
-  call_after(if was_guess { cheer_time } else { gap })
+  respond(@dance.press(key, (Clock.monotonic() - since).ms()))
 }
 
-// Holds back a wrong key's stumble. The last of `brush_ms` still counts, so it waits for one more.
-action wait_for_right_key(wrong_key: Call) {
+// Plays out what has just happened, whether that came from a key, the timer or a pause.
+fn respond(outcome: Outcome) {
+  if outcome.is_stumble() { band.stumble() }
+  match outcome {
+    :nothing | :stumble => {}
+    :doubt => wait_for_right_key()
+    :wrong_guess(call) => @line = :correction(call)
+    :right(call) | :right_too_late(call) => move_on(call, :nothing, gap)
+    :right_guess(call) => {
+      move_on(call, :cheer(call), cheer_time)
+      band.cheer()
+    }
+  }
+}
+
+// The last of `brush_ms` still counts, so this waits for one more.
+action wait_for_right_key() {
   restart if running
 
   await sleep(Duration.from_ms(brush_ms + 1))
-  if not @dance.is_in_doubt() { return }
-  @dance.end_doubt()
-  @missed = wrong_key
-  band.stumble()
+  respond(@dance.end_doubt())
+}
+
+// Dances the call that was answered. Jeb says `reply`, and makes the next call after `delay`.
+fn move_on(call: Call, reply: Line, delay: Duration) {
+  perform(call)
+  @called_at = none
+  @line = reply
+  call_after(delay)
 }
 
 fn perform(call: Call) {
@@ -138,10 +139,8 @@ pub fn pause() {
   :dancing(round) = @scene else return
   call_after.stop()
   if @dance.cue()?.round != round { return rest(round) }
-  if @dance.is_in_doubt() { band.stumble() }
-  @dance.pause()
+  respond(@dance.pause())
   @called_at = none
-  @missed = none
   @scene = :paused(round)
   @line = :chatter("Catch your breath. We'll wait.")
 }

@@ -88,10 +88,10 @@ test "any way of dancing gets an ending, whenever the player leaves" (
   for at in 0..cues_of(dance.program, attempt).size - unheard {
     if dance.can_be_extended() { dance.extend() }
     answer = answers[at % answers.size]
-    if answer.is_paused { dance.pause() }
-    if dance.press(answer.first_key, answer.ms) { continue }
-    if not answer.is_brush { dance.end_doubt() }
-    expect dance.press(dance.program.cues[at].call, answer.ms)
+    if answer.is_paused { _ = dance.pause() }
+    if dance.press(answer.first_key, answer.ms).is_right() { continue }
+    if not answer.is_brush { _ = dance.end_doubt() }
+    expect dance.press(dance.program.cues[at].call, answer.ms).is_right()
   }
 
   findings = Findings(dance, said)
@@ -108,7 +108,7 @@ test "any way of dancing gets an ending, whenever the player leaves" (
 test "an evening with every call paused has no races" {
   var dance = Dance(Program(3))
   while dance.cue() is some(cue) {
-    dance.pause()
+    _ = dance.pause()
     _ = dance.press(cue.call, if cue.kind == :slip { 900 } else { 400 })
   }
 

@@ -37,7 +37,7 @@ pub view Hall() {
     <Stage/>
     <Pads
       lit={lit}
-      missed={evening.missed}
+      missed={evening.dance.turn.missed()}
       is_guessing={evening.line == :hiccup}
       on.press={evening.press(value)}
     />
