@@ -18,22 +18,6 @@ function boxes() {
 }
 
 await withPage(async page => {
-  for (const size of [[667, 375], [568, 320], [320, 568]]) {
-    await page.open(size);
-    const offer = await page.run(async () => {
-      for (let round = 1; round <= 4; round++) {
-        await player.go();
-        await player.danceRound();
-      }
-
-      return player.speech();
-    });
-
-    assert.match(offer, /three more rounds/);
-    const px = await page.run(typeSize);
-    assert.ok(px >= 12, `on ${size.join(" × ")}, the offer is in type of ${px} px`);
-  }
-
   const said = await tour(page, async (window, where) => {
     if (await page.run(() => player.speech()) === "") return;
     const px = await page.run(typeSize);
@@ -43,6 +27,8 @@ await withPage(async page => {
     assert.ok(isInside(bubble, stage) && isInside(bubble, window), `${where}, the bubble is cut off`);
     assert.ok(!buttons.some(button => overlap(button, bubble)), `${where}, the bubble is on a button`);
   });
+
+  assert.ok(said.some(line => line.includes("three more rounds")), "the tour missed the offer");
 
   // He has two welcomes, a lead-in, a pause and seven rests. Then each move has its call, cheer and
   // correction, and there's the hiccup and the gap between calls.

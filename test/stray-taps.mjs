@@ -15,13 +15,10 @@ await withPage(async page => {
   for (const size of [[667, 375], [568, 320], [640, 360], [667, 331], [320, 568]]) {
     await page.open(size);
     const pads = await page.run(async () => {
-      let pads;
-      for (let round = 1; round <= 4; round++) {
-        await player.go();
-        pads = player.boxes(".pad");
-        await player.danceRound();
-      }
-
+      await player.danceRounds(3);
+      await player.go();
+      const pads = player.boxes(".pad");
+      await player.danceRound();
       return pads;
     });
 

@@ -71,18 +71,33 @@ function addPlayer() {
       await settle();
     },
 
-    // Answers one call. A guess repeats the last call, so neither score ever beats luck.
-    async answer() {
+    // Presses one key, or between calls waits for the next. Unless a guess is given, it repeats the
+    // last call, so neither score ever beats luck.
+    async step(guess = this.heard.at(-1)) {
+      const move = this.isHiccup() ? guess : this.lit();
+      if (!move) return this.wait(240);
       await this.wait(400);
-      if (this.isHiccup()) await this.press(this.heard.at(-1));
-      this.heard.push(this.lit());
-      await this.press(this.lit());
-      await this.wait(240);
+      await this.press(move);
+      if (!this.lit()) this.heard.push(move);
+    },
+
+    // Answers one call, and waits for the next.
+    async answer() {
+      while (this.isHiccup() || this.lit()) await this.step();
+      await this.step();
     },
 
     // Stops 240 ms after the round's last answer.
     async danceRound() {
-      while (this.isDancing()) await this.answer();
+      while (this.isDancing()) await this.step();
+    },
+
+    // Starts this many rounds in turn, and dances each.
+    async danceRounds(count) {
+      for (let round = 1; round <= count; round++) {
+        await this.go();
+        await this.danceRound();
+      }
     },
 
     async go(label) {

@@ -12,14 +12,10 @@ export const overlap = (a, b, margin = 0) =>
 
 export const isInside = (a, b) => a.left >= b.left && a.right <= b.right && a.top >= b.top && a.bottom <= b.bottom;
 
-// This runs in the page. It dances until Jeb says something new, or the round is over.
+// This runs in the page. It dances until Jeb says something new, or the round is over. Its guesses
+// go round the moves, so that he both cheers and corrects each one.
 async function danceOn(said) {
-  while (player.isDancing() && said.includes(player.speech())) {
-    const move = player.isHiccup() ? player.moves[player.heard.length % 4] : player.lit();
-    await player.wait(move ? 400 : 240);
-    if (move) await player.press(move);
-    if (move && !player.lit()) player.heard.push(move);
-  }
+  while (player.isDancing() && said.includes(player.speech())) await player.step(player.moves[player.heard.length % 4]);
 }
 
 // Calls `look` for each scene at each size, with the screen's box and words that name them both.
