@@ -8,7 +8,9 @@
   --radius: 0.6rem;
   --night: #1d100c;
   --paper: #fbf1dc;
+  --muted-paper: #d9c4a5;
   --ink: #2a160e;
+  --muted-ink: #6b5540;
   --slip: #c0361c;
   --clear: #17705a;
 }
@@ -71,7 +73,7 @@ dialog { margin-block-start: 0.5rem; }
   --card: var(--paper);
   --border: #e4d3b2;
   --muted: #f3e5c8;
-  --muted-foreground: #6b5540;
+  --muted-foreground: var(--muted-ink);
 }
 
 .sheet :is(div:has(> table), table, tr, th, td) { background: var(--paper); }

@@ -1,2 +1,2 @@
-.answer { color: #6b5540; }
+.answer { color: var(--muted-ink); }
 .answer.right { color: var(--clear); font-weight: 700; }

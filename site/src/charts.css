@@ -1,6 +1,6 @@
-svg { display: block; width: 100%; font: 14px var(--font-sans); fill: #6b5540; overflow: visible; }
+svg { display: block; width: 100%; font: 14px var(--font-sans); fill: var(--muted-ink); overflow: visible; }
 .chance { fill: #c2ab86; }
-.axis { stroke: #6b5540; }
+.axis { stroke: var(--muted-ink); }
 .beyond { fill: var(--clear); opacity: 0.14; }
 .bar { fill: var(--clear); font-weight: 700; }
 .needle { stroke: var(--ink); stroke-width: 2.5; }

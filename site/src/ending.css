@@ -22,7 +22,7 @@ h1 { margin: 0.4rem 0 0.8rem; font-size: clamp(2.2rem, 6vw, 3.8rem); line-height
 .summary { max-width: 42rem; font-size: clamp(1.05rem, 2.4vw, 1.3rem); line-height: 1.45; }
 
 footer { display: grid; justify-items: center; gap: 0.75rem; padding-top: 1rem; text-align: center; }
-footer p { margin: 0; color: #d9c4a5; }
+footer p { margin: 0; color: var(--muted-paper); }
 
 @media (max-width: 40rem) {
   header { flex-direction: column; padding-top: 1.25rem; text-align: center; }
@@ -37,7 +37,7 @@ aside {
   gap: 1rem 3rem;
   padding: 1.5rem 1rem 0;
   border-top: 1px solid #4a2c1f;
-  color: #d9c4a5;
+  color: var(--muted-paper);
   font-size: 0.9rem;
 }
 

@@ -57,14 +57,14 @@ footer button { flex: none; }
 footer p {
   max-width: 31rem;
   margin: 0;
-  color: #d9c4a5;
+  color: var(--muted-paper);
   text-wrap: pretty;
 }
 
 footer strong, .prompt, .streak b { color: var(--paper); }
 .prompt, .streak { font: 1.3rem var(--font-heading); text-align: center; }
 .streak b { font-size: 2rem; font-variant-numeric: tabular-nums; }
-.round { margin: 0; color: #d9c4a5; white-space: nowrap; }
+.round { margin: 0; color: var(--muted-paper); white-space: nowrap; }
 
 @media (hover: none), (max-width: 34rem) {
   .for-keys { display: none; }

@@ -1,6 +1,6 @@
 .quilts { display: grid; grid-template-columns: repeat(4, 1fr); gap: 1.25rem; }
 svg { display: block; width: 100%; }
-figcaption { margin: 0 0 0.3rem; color: #6b5540; font-weight: 700; }
+figcaption { margin: 0 0 0.3rem; color: var(--muted-ink); font-weight: 700; }
 .stripe { fill: var(--call); opacity: 0.16; }
 .patch { color: rgb(42 22 14 / 0.55); }
 .patch rect { fill: var(--call); }

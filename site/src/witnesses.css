@@ -1,13 +1,13 @@
 .witness { grid-row: span 5; grid-template-rows: subgrid; }
 .witness:has(.first-try) { grid-row: span 6; }
 .caveat { display: block; margin-top: 0.6rem; }
-.first-try { grid-row: 6; padding-top: 0.9rem; border-top: 1px solid var(--border); color: #6b5540; }
+.first-try { grid-row: 6; padding-top: 0.9rem; border-top: 1px solid var(--border); color: var(--muted-ink); }
 
 .stamp {
   padding: 0.15rem 0.7rem;
   border: 2px solid currentColor;
   border-radius: 0.4rem;
-  color: #6b5540;
+  color: var(--muted-ink);
   font-size: 0.8rem;
   font-weight: 700;
   rotate: 2deg;
