@@ -1,26 +1,100 @@
 # Your Feet Already Know
 
-A five-minute square dance for four fingers, sometimes with a four-minute encore. Jeb calls a move, you press its key, and eight little dancers do the figure. **Play it before you read on,** since the rest of this page gives the ending away.
+This page is a five-minute square dance for four fingers, sometimes with a four-minute encore. Jeb calls a move, you press its key, and eight little dancers do the figure. **Play it before you read on,** since all that follows the next section gives the ending away.
 
-    stet run --watch    # serves it at http://127.0.0.1:8080
-    stet test           # checks the code and runs its tests
-    stet test --scripts # also tries the built site on many screens, in Chromium
-    stet release        # writes the site to site/dist
+## Dancing an evening
 
-Press D, F, J and K, or ← ↓ ↑ →, or tap the pads. The letters go by what a key types, so a keyboard layout without D, F, J and K needs the arrows or the pads. When Jeb hiccups, guess. Escape pauses, and so does leaving the window. From a pause you can leave early and skip to the ending. Nothing is saved or sent, so a reload starts a new evening. The browser asks first, from your first answer until the ending.
+You need Stet, and Node 22.15 or later. Run this, and open http://127.0.0.1:8080.
+
+    stet run --watch
+
+1. Press F to try a move. Jeb says "Swing your partner!", and the dancers swing.
+2. Click "Start the dance". Answer each lit pad as fast as you can. Circle, Swing, Star and Do-si-do are D, F, J and K, or ← ↓ ↑ →, or a tap on the pad. After five right answers, the page says "5 in a row".
+3. At the rest, click "Start round 2". From now on Jeb sometimes hiccups in place of a call, and you guess.
+4. After the last round, click "Hear him out", and answer his questions to reach the ending.
+
+Escape pauses, and so does leaving the window. From a pause you can leave early and skip to the ending. Nothing is saved or sent, so a reload starts a new evening. The browser asks first, from your first answer until the ending.
+
+## How it works
+
+### The calls
+
+Jeb goes round a secret *ring* of eight calls, which is one of 20. Each call is on it twice, and none comes twice running, so it takes the last two calls to tell the next. Those are his eight *rules*. On the ring D F K J F J D K, for example, K comes after D F, but J comes after J F.
+
+An evening has four rounds, of some 315 calls in all, and the first is a warm-up. Every ordinary call follows the rules. There are two kinds of surprise, and two ordinary calls come before each.
+
+- A *slip* is a call that breaks a rule, and it looks like any other call. Each round has one for each rule.
+- A *hiccup* withholds a call until you've guessed. Each round after the warm-up has eight. Each one's rule is drawn afresh, so no answer is ever "due", and a round may repeat one rule and skip another. The one condition is that rounds 2 to 4 ask at least seven of the rules, so that someone who guesses every hiccup always beats luck. It turns away about 1 draw in 40.
+
+Only the right key moves the dance on. The record keeps every call that was made, with its kind, your first key and your time from the call to the right key. A paused call has no time.
+
+### Stumbles and brushes
+
+A wrong key is a *stumble*, which makes a sound, dims its pad and ends your streak. But one wrong key that's followed by the right one within 80 ms is a *brush*, and it's forgiven. On the screen and in the record, it's as if only the right key had been pressed. Times are counted in whole milliseconds, and exactly 80 ms is a brush. This holds in every round, for any mix of letters, arrows and pads, and the player isn't told of it.
+
+- A first wrong key becomes a stumble when the 80 ms have passed, or at once on a pause or a second wrong key, even the same one. That stumble is heard once.
+- Any further wrong key at that call is a stumble at once.
+- A key between calls is ignored, even a wrong one just after the right one.
+- A guess is never a brush, however soon the right key follows. Otherwise two keys at once would be right two times in three. A wrong guess is no stumble, but uses up that call's one wrong key.
+
+### The two scores
+
+The ending asks what you noticed, shows the ring and the record, and scores two signs that you learned the rules. It pictures luck as a set of dice, and counts exactly how many of their rolls would reach your score. A score *beats luck* only if it's a long shot both for blind dice and for dice that are biased as people are.
+
+**Your guesses** score a point for each hiccup at which your first key was right. The blind dice get one hiccup in three. They're rolled for every hiccup even if you leave early, whereas all the other dice go by what was danced. But a rule is asked three times on average, and one lucky habit can score each time. So the biased dice keep your own guesses, and draw each rule's answer at random. That raises the bar to 21 of 24 or so for someone who always answers a rule the same way.
+
+**Your times** are scored in *races*. Each slip after the warm-up is raced against the ordinary calls of its round that took the same key after the same key, and you get a point for each race in which you were over 5 ms slower on the slip. Paused calls don't race, and nor do the two after a slip, a hiccup or a rest. Slips tend to come early, so races are left out until the slip comes first in exactly half of each round's.
+
+The blind dice make a slip as likely to finish in one position among its rivals as in another. But people expect the *overdue* call, which has gone longest unheard, and four of the rules give it against two of the slips. So the biased dice give a race to the overdue call whenever just one of its two is.
+
+### The encore
+
+If you finish round 4 and neither score beats luck, Jeb offers three more rounds. He offers them once, before any question, and hints at no pattern, score or test. They are like round 4, and go on round the same ring from where he stopped.
+
+A second try mustn't make luck's job easier, so the two tries share each score's 1 night in 200. With two scores, the dice pass for learning on at most 1 night in 100.
+
+| Try | Rounds judged | A long shot is | The blind dice's bar for guesses |
+|-|-|-|-|
+| Without an encore | 2 to 4 | 1 night in 250 | 15 of 24 |
+| Once the encore is taken | 2 to 7 together | 1 night in 1,000 | 27 of 48 |
+
+The encore counts as taken from the click, so its bar holds even if you leave before its first call. After an encore, the ending takes in every round that you danced, and each score's card also says what it stood at after four. "Dance again" starts an ordinary evening of four rounds.
+
+### The verdict
+
+You're told that you learned exactly when a score beats luck, and what you say that you noticed changes only the wording. If you learned and name six rules or more, you caught him. With fewer, the words go by whether you noticed nothing, had a hunch or were sure. If you name six or more without beating luck, the ending says how many, and that your scores could still be luck.
+
+A card's "1 night in N" is all of the rolls divided by those that reach your score, rounded down, for whichever dice are likelier to reach it. The time that a slip costs is a middling one among the races' gaps.
+
+### The screen
 
 The pads stay where they are all evening, and no other button is ever put in their places, so a late tap chooses nothing. All that Jeb says is at least 12 px, whole, and clear of the pads and buttons. Both hold on screens of 320 × 568 and larger, either way up. In high contrast, the lit pad swaps the screen's two colors, and a missed one has a thick dashed edge.
 
-It's written in Stet, whose pages are experimental. It needs Node 22.15 or later to serve, and has only been tried in Chromium.
+### The code
+
+The page is in site/src. The scripts in test/ are JavaScript, since a page test can't read the size of type, force colors or take the focus from the window.
+
+| Part | Files |
+|-|-|
+| The calls | calls, pattern, attempts, program, writing |
+| The dancing | turn, dance, encore |
+| The judging | luck, score, guesses, races, times, pace, findings |
+| Their lemmas | proofs/ |
+| State and sound | evening, band |
+| The dance floor | app, hall, pads, caller, barn, dancers, figures, marks |
+| The ending | questions, ending, wording, secret, witnesses, charts, beliefs, record |
+
+The page uses Stet's look, icons, dialog and extra/data_table. It leaves out widgets/shortcuts, since four timed keys with their own pads need no palette or help sheet.
 
 ## Limits
 
-The owner has settled these four.
+**The times miss many who lose only a little time at a slip.** They allow for any gain on an overdue call, since a false claim is worse than a miss. Of 1,000 made-up players who lose 30 ms, 47 are found without an encore, and 66 with it. Without the allowance, up to 5% of those who only expect the overdue call would pass.
 
-1. **The times allow for any gain on an overdue call,** since a false claim is worse than a miss. So they miss many who lose only a little time at a slip. Without the allowance, up to 5% of those who only expect the overdue call would pass.
-2. **There are 20 rings.** Someone who comes with a fixed habit of guessing can pass if it fits six or more of Jeb's eight rules, depending on which ones he asks. About 5% of such habits fit seven rules of some ring, and pass on about 1 night in 30, or at worst 1 in 17.
-3. **There's no allowance for a knack for runs of three keys.** Races match only the last two, so fingers that happen to suit Jeb's rules can pass for learning. With random quirks of up to 150 ms, about 0.8% pass without an encore, and 1.1% with it.
-4. **There's no allowance for expecting the calls that Jeb has used least lately.** A ring of eight mostly gives just those calls, so one evening can't tell this leaning from learning. Each card that's stamped "Beats luck" says so. Of 1,000 made-up players who lean that way and learn nothing, this many pass without an encore, and with it:
+People aren't dice, and three ways of playing are known to pass too often with nothing learned. The ending states them as exceptions to its 1 night in 100.
+
+1. **A fixed habit of guessing can fit Jeb's ring,** since there are only 20. It can pass if it fits six or more of his rules, depending on which ones he asks. About 5% of such habits fit seven rules of some ring, and pass on about 1 night in 30, or at worst 1 in 17.
+2. **A knack for runs of three keys can suit his rules,** since races match only the last two. With random quirks of up to 150 ms, about 0.8% pass without an encore, and 1.1% with it.
+3. **Expecting the calls that Jeb has used least lately can't be told from learning** in one evening, since a ring of eight mostly gives just those calls. Each card that's stamped "Beats luck" says so. Of 1,000 made-up players who lean that way, this many pass without an encore, and with it:
 
    | Calls remembered | Guessing the one heard least | Taking 60 ms longer for each hearing, with up to 150 ms of noise |
    |-|-|-|
@@ -29,88 +103,49 @@ The owner has settled these four.
    | 7 | 968, and all 1,000 | 205, and 358 |
    | 8 | 5, and 5 | 4, and 4 |
 
-The ending states the last three as exceptions to its 1 night in 100.
+   Being quicker the longer a call has gone unheard also passes a little too often, since the allowance for the overdue call is all or nothing. Of 4,000 who gain 60 ms for each call since it was last heard, with the same noise, 31 pass without an encore and 50 with it. The times' share is 20.
 
-## How it works
+The page hasn't been tried on real people, so nobody knows how many show learning in one evening, or how strongly they lean in these ways. Stet's pages are experimental, and this one has only been tried in Chromium, and on no real phone.
 
-Jeb goes round a secret ring of eight calls, one of 20 such rings. Each call is on it twice, so it takes the last two calls to tell the next. Those are his eight rules. There are four rounds, of some 315 calls in all, and an encore adds three more. In each round he *slips* once on each rule, and after the first round he also *hiccups* eight times.
+The letters go by what a key types, so a keyboard layout without D, F, J and K needs the arrows or the pads. A key is timed when the page gets to it, so a page that stalls between two keys can take a brush for a stumble. On a touch screen, the browser holds back the sound of the first tap.
 
-Each hiccup's rule is drawn afresh, so no call is ever "due" to be the answer, and a round may ask one rule several times and another not at all. The one condition is that rounds 2 to 4 ask at least seven of the rules, so that someone who guesses every hiccup always beats luck. It turns away about 1 draw in 40.
+## What is proved, and what is only tested
 
-The ending asks what you noticed, shows the ring, and looks for two signs that you learned it.
+    stet prove          # proves the claims
+    stet test           # checks the code and runs its tests
+    stet test --scripts # also tries the built site on many screens, in Chromium
+    stet release        # writes the site to site/dist
 
-- **Guesses.** A call never comes twice running, so luck gets one hiccup in three. Without an encore, it takes 15 of the 24 to beat that, even if you leave early. But a rule is asked three times on average, and one lucky habit can score each time. Your score also has to beat what your own guesses would get if each rule's answer were drawn at random. That raises the bar to 21 or so for someone who always answers a rule the same way.
-- **Times.** Slips after the first round are raced against the ordinary calls of their round that took the same key after the same key. Slips tend to come early, so races are left out until the slip comes first in exactly half of each round's. The score is the number of races in which you were over 5 ms slower on the slip. Times run until the right key, and leave out paused calls and the two after a slip, a hiccup or a rest. People expect the *overdue* call, which has gone longest unheard, and four of the rules give it against two of the slips. So your score also has to beat a luck that gives a race to the overdue call whenever just one of its two is.
+### Proved
 
-What you say that you noticed changes how learning is described, and never whether it's claimed. If you name six rules or more and beat luck on neither score, the ending says how many you named, and that your guesses and times could still be luck.
+The proofs cover all seven rounds. They stop at the screen, and say nothing about a call that panics or never ends. **They are about the dice, and not about people.**
 
-### The encore
+- **The calls.** From the third on, a call breaks the rules exactly when it's marked as a slip, and the rules never disagree. The ring's shape, each round's surprises and the one condition hold, no call repeats, and the hiccups ask just what was drawn, in order.
+- **No key is much more common than another.** Each round has the four calls equally often, slips included, and no call's count is ever more than six ahead of another's.
+- **The record** keeps its rules, down to the call that you left on, and a hiccup stays hidden until you've guessed. A pause takes away only the call's time and any chance of a brush.
+- **A brush is forgiven, and nothing else is.** It leaves no trace, even in the streak's count. Which events are stumbles is proved too.
+- **The encore's rule** offers it just when it should. It can't be taken at another time, or danced without being taken.
+- **The scores** have the points and dice described above, the table's bars are right, and its odds add up. No race is run twice, and no more are left out than it takes to even them.
+- **Some habits can't flatter you.** Guessing by the last call alone matches at most four rules. Your times never beat luck if they only fall through each round, or only rise, or if you lose only races that favor the ordinary call as overdue.
+- **The verdict** follows its rules, and each set of dice gives its odds rightly. At most half of the races' gaps are above a slip's cost, and at most half below.
 
-If you finish round 4 and neither score beats luck, Jeb offers three more rounds. He offers them once, before any question, and hints at no pattern, score or test. Rounds 5 to 7 are like round 4, and go on round the same ring from where he stopped.
+The compiler also checks that the page never uses the browser's storage.
 
-A second try mustn't make luck's job easier, so each score's 1 night in 200 is shared between the two.
+### Only tested
 
-| Try | Rounds judged | A score beats luck at | The usual bar for guesses |
-|-|-|-|-|
-| Without an encore | 2 to 4 | 1 night in 250 | 15 of 24 |
-| Once the encore is taken | 2 to 7 together | 1 night in 1,000 | 27 of 48 |
+The page's tests are danced by a stand-in, player.tests, which learns the rules from the screen alone.
 
-The encore counts as taken from the click, so its bar holds even if you leave before its first call. Both tries make all the allowances above. After an encore, the ending takes in every round that you danced, and each score's card also says what it stood at after four. "Dance again" starts an ordinary evening of four rounds.
+- **The rest of the rules.** An evening always gets written, and any way of dancing it gets an ending. The hiccups' draws are even and unrelated, and two ordinary calls come before each surprise. Tests also cover which call of a race is favored as overdue, which races are left out (by a function that's given no times), working out each race's gap, and choosing the likelier odds.
+- **The dance floor.** The page shows the calls, measures their times, and tells the record of each call, pause and exit. It runs the brush's timer, plays out each stumble, follows the encore's rule, and gives nothing away before the dancing is over, even at a slip.
+- **The ending.** Its words, figures, charts, ring, quilt and list of slips match what the stand-in saw and did, and so do the scores after four rounds.
+- **The layout.** Scripts drive Chromium as a touch screen, on 32 screens and through seven rounds. The pads never move, no other button comes within 8 px of them, nothing scrolls, and each of Jeb's lines is measured.
+- **High contrast.** In pictures of both schemes, just the lit pad stands out, and alike for a slip. A stumble changes just its own pad, and none stands out at a hiccup.
 
-### Brushes
+Two things were only checked by hand: the ending's drawings in high contrast, and that a stalled page still sounds a stumble when the right key is late. Tests run the sound's code and count its stumbles, but nobody has listened to it.
 
-A *brush* is one wrong key that's followed by the right one within 80 ms, and it's forgiven. Exactly 80 ms is a brush, and times are counted in whole milliseconds. It's the same for letters, arrows and pads, in any mix, and in every round. The player is told of none of this.
+How often a person beats the dice is only tested too. In rates.tests, these made-up players dance whole evenings, and only the last four have learned.
 
-- A brush makes no stumbling sound, dims no pad and never takes the streak off the screen. At the rests and in the ending, it's as if only the right key had been pressed. The time still runs from the call to the right key.
-- If the 80 ms pass with no right key, it's a stumble, and that's when it's heard and shown.
-- A second wrong key makes it a stumble at once, even if it's the same key again. So does a pause. The stumble is heard once, and the first wrong key is the one that's recorded. Any further wrong key at that call is heard and shown at once.
-- A wrong key just after the right one is ignored, like any key between calls.
-- **A guess is never a brush.** At a hiccup the first key is the guess, however soon the right one follows. Otherwise two keys at once would be right two times in three, and blind guessing would pass for learning. A wrong guess is that call's one wrong key, so another after it is a stumble at once.
-
-## The rules, and how each is kept
-
-The proofs are about the calls, the record and the verdict. They stop at the screen, and say nothing about a call that panics or never ends. They cover all seven rounds. That an evening gets written, and that any way of dancing it gets an ending, are only tested.
-
-**Every ordinary call follows the hidden rules, and every exception is recorded.**
-- Proved: from the third call on, a call breaks the rules exactly when it's marked as a slip. The rules never disagree, and no call comes twice running.
-- Proved: the record of your evening holds the calls that you've answered, in order and with their marks, and the one that you left on if it had been made. Only the right key moves the dance on, your first key is the one that's recorded unless it was a brush, and a hiccup's call is withheld until you've guessed.
-- Proved: a call's recorded time is the one that came with its right key. A paused call has none. The pause also ends any chance of a brush, and changes nothing else.
-- Only tested: that the page measures those times rightly and tells the record of each call, pause and exit, that two ordinary calls come before each slip or hiccup, that the screen shows those calls, that a slip looks like any other call, and that the ending's ring, quilt and list of slips match what was on the screen.
-
-**A brush is forgiven, and nothing else is.**
-- Proved: a brush leaves the dance and its record just as the right key alone would have, and the streak's count doesn't drop in between.
-- Proved: otherwise the first wrong key is recorded. That covers a right key that's over 80 ms later, a second wrong key, a pause and every guess at a hiccup.
-- Only tested: the page's timer, and when a stumble is heard, dims a pad and ends the streak. A key is timed when the page gets to it, so a page that stalls between the two keys can take a brush for a stumble.
-- Only checked by hand: that a stalled page still plays the stumble when the right key comes too late.
-
-**No key is much more common than another.**
-- Proved: each call is on the ring exactly twice, and each round has the four calls exactly equally often, slips included. Whenever you leave, no call's count is more than six ahead of another's.
-- Proved: each rule has one slip in each round, and each round but the first has eight hiccups.
-
-**Remembering earlier hiccups' answers doesn't pass for learning.**
-- Proved: the evening's hiccups ask just the rules that were drawn for them, in the order that they were drawn. The first 24 that are drawn take in at least seven rules.
-- Only tested: that the draws are even and unrelated, and that any weighing of earlier answers is right about one time in three.
-
-**The encore is offered once, to those who fell short.**
-- Proved: the rule offers it just when round 4 is finished, you haven't left or taken it, and the four-round ending would claim no learning. Accepting does nothing at any other time, and no call of rounds 5 to 7 is recorded unless the dance was extended.
-- Only tested: that the page follows that rule, that nothing on the screen gives the secret away before the dancing is over, and that the cards give what the scores stood at after four rounds.
-
-**Learning is claimed only when the results clearly exceed guessing.**
-
-The page pictures luck as a set of dice, and counts exactly how many of their rolls would reach your score. The score is a *long shot* if at most 1 roll in 250 does, or 1 in 1,000 once the encore is taken. **The proofs are about those dice, and not about people.** Some ways of guessing beat the dice with nothing learned, as told below the table.
-
-- Proved: you're told that you learned exactly when your guesses or your times count, as the next two points say. Over two tries and two scores, the dice's odds add up to 1 in 100.
-- Proved: the score for guesses is the number of hiccups at which your first key was right. It counts just when it's a long shot in two ways. One is for 24 guesses at one in three, which takes 15 (with the encore, 27 of 48). The other is for your own guesses, had each rule's answer been drawn at random.
-- Proved: the score for times is counted from the recorded times, in the races described above. No race is run twice, and no more are left out than it takes to even them. It counts just when it's a long shot in two ways. One is for dice that make a slip as likely to finish in one position among its rivals as in another. The other is for dice that favor the overdue call.
-- Proved: a habit of guessing by the last call alone matches at most four of the eight rules.
-- Proved: your times never count if they only fall through each round, or only rise. Nor do they if you lose only races that favor the ordinary call as the overdue one.
-- Proved: if you learned, you're told that you caught him just when you named six rules or more. With fewer, the verdict goes by what you said: that you noticed nothing, had a hunch or were sure.
-- Proved: the time that a slip costs is a middling one among the races' gaps. At most half of them are larger, and at most half smaller. Working out each gap, and handing the figure to the ending, are only tested.
-- Proved: each set of dice gives its "1 night in N" as all of its rolls divided by those that reach your score, rounded down. So odds that are a whole number give that number. Telling the likelier of a score's two is only tested.
-- Only tested: which call of a race is favored as overdue, and which races are left out, by a function that's given no times. So are the ending's words, typical ordinary times and charts.
-- Only tested: how often a person who learns nothing beats the dice, whenever they choose to leave. These made-up players go through whole evenings:
-
-| Players | Told that they learned, without an encore | Taking it whenever it's offered | The test allows |
+| Players | Pass without an encore | Taking it when offered | The test allows |
 |-|-|-|-|
 | Uneven fingers, practice and blind guesses | 1 of 2,000 | 1 | at most 20 |
 | Seven noisy ways of speeding up or tiring within each round, by their times | 0 to 3 of 1,000 each | 0 to 3 | at most 5 |
@@ -127,28 +162,6 @@ The page pictures luck as a set of dice, and counts exactly how many of their ro
 | Knowing half the answers, by their guesses | 411 of 1,000 | 666 | at least 400, and 600 |
 | Knowing three answers in four, by their guesses | 925 of 1,000 | 991 | at least 850, and 970 |
 
-Leaving the encore partway never lowers the 27, but the other bars are worked out from what was danced. So two more tests have players leave at the moment that suits them best. With both tries, 4 to 13 of 4,000 blind or part-habit guessers pass if they can leave after any guess. Of 1,000 who only expect the overdue call, 2 pass if they can leave after any slip.
+If they can leave the encore after whichever guess suits them, 4 to 13 of 4,000 blind or part-habit guessers pass. If after any slip, so do 2 of 1,000 who only expect the overdue call.
 
-The 1 night in 100 doesn't hold for every way of playing, and the limits above give the three exceptions that are known. Three other habits are tested, and don't pass: guessing the overdue call, going back to the call before last, and carrying on across the keys.
-
-**A tap that's meant for a pad never makes a choice, and the hall can be read.**
-- Only tested, by scripts in test/ that drive Chromium as a touch screen: on 32 screens, through seven rounds, the pads never move, no other button comes within 8 px of them, and nothing scrolls. The same tour measures each of Jeb's lines. No real phone has been tried.
-- Only tested, from pictures with forced colors on, in both schemes: just the lit pad stands out, and alike for a slip. A stumble changes just its own pad, and none stands out at a hiccup. The ending's drawings in that mode were only checked by eye.
-
-It hasn't been tried on real people, so how many of them show learning in one evening isn't known. The tests run the sound's code and count its stumbles, but nobody has listened to it. The compiler checks that the page never uses the browser's storage.
-
-## The code
-
-It's all in site/src, apart from the scripts in test/. Those are JavaScript, since a page test can't read the size of type or turn on forced colors.
-
-| Part | Files |
-|-|-|
-| The rules, with no vars or views | calls, pattern, attempts, program, dance, luck, races, evidence, findings, encore |
-| The lemmas behind their proofs | proofs/ |
-| The state, and the sound | evening, band |
-| The dance floor | app, hall, pads, caller, barn, dancers, figures, marks |
-| The ending | questions, ending, wording, secret, witnesses, charts, beliefs, record |
-
-player.tests is a stand-in for a person, which learns the rules from the screen alone. The page's tests compare the ending with what it saw.
-
-The page uses Stet's look, icons, dialog and extra/data_table. It leaves out widgets/shortcuts, since the four keys are timed controls that have their own pads, and have no use for a palette or a help sheet.
+Any weighing of earlier hiccups' answers is right about one time in three. Guessing the overdue call doesn't pass, and nor does going back to the call before last, or carrying on across the keys.

@@ -295,3 +295,14 @@ test "being 60 ms slower for each recent hearing of a call passes as often as RE
 
   expect passes == Passes { without_encore, with_encore }
 }
+
+test "being 60 ms quicker for each call since this one was heard passes as often as README.md says" {
+  set_time_limit(240s)
+  passes = count_passes(4000, :times, (program, seed) => {
+    made_up.paced(program, seed, 150, (heard, cue) => {
+      2000 - 60 * (heard.size - 1 - (heard.find_last(cue.call) else -1))
+    })
+  })
+
+  expect passes == Passes { without_encore: 31, with_encore: 50 }
+}
