@@ -116,8 +116,13 @@ export async function withPage(use) {
   const chromium = spawn(
     process.env.CHROME ?? process.env.CHROME_PATH ?? "chromium",
     ["--headless", "--no-sandbox", "--remote-debugging-pipe", `--user-data-dir=${profile}`],
-    { stdio: ["ignore", "ignore", "ignore", "pipe", "pipe"], timeout: 300_000 },
+    { stdio: ["ignore", "ignore", "pipe", "pipe", "pipe"], timeout: 300_000 },
   );
+
+  // Chromium's helpers can outlive it, and go on writing to the profile. They share its stderr, so
+  // that closes only when they've all gone.
+  chromium.stderr.resume();
+  const allGone = once(chromium, "close");
 
   const replies = new Map();
   let unread = "", lastId = 0, targetId, sessionId;
@@ -176,7 +181,7 @@ export async function withPage(use) {
     await use(page);
   } finally {
     chromium.kill();
-    await once(chromium, "exit");
+    await allGone;
     server.close();
     rmSync(profile, { recursive: true, force: true, maxRetries: 10 });
   }
